@@ -1,5 +1,5 @@
 // How one suspect chooses a chair.
-import ./ring { Chair, chair_count, clockwise, distance, steps_clockwise }
+import ./ring { Chair, all_chairs, chair_count, clockwise, distance, steps_clockwise }
 
 pub type Pull = toward | away
 
@@ -12,6 +12,12 @@ pub fn Wish.prefers(self, a: Chair, b: Chair) -> Bool {
   claim if @pull == :away { result == (distance(a, @anchor) > distance(b, @anchor)) }
 
   @misfit(a) < @misfit(b)
+}
+
+pub fn Wish.ties(self, a: Chair, b: Chair) -> Bool {
+  claim result == (not @prefers(a, b) and not @prefers(b, a))
+
+  distance(a, @anchor) == distance(b, @anchor)
 }
 
 fn Wish.misfit(self, chair: Chair) -> Int {
@@ -63,7 +69,5 @@ proof fn some_chair_is_free(taken: [Chair]) {
   require taken.size < chair_count
   claim any chair: Chair { not taken.has(chair) }
 
-  if every chair: Chair { taken.has(chair) } {
-    pigeonhole<Chair, Chair>([0, 1, 2, 3, 4, 5, 6, 7], chair => chair, taken)
-  }
+  if every chair: Chair { taken.has(chair) } { pigeonhole(all_chairs, chair => chair, taken) }
 }

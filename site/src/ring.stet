@@ -4,6 +4,8 @@ pub const chair_count = 8
 
 pub type Chair = Int where 0 <= it < chair_count
 
+pub const all_chairs: List<Chair> = [0, 1, 2, 3, 4, 5, 6, 7]
+
 // The chair that is `steps` places clockwise from `from`.
 pub fn clockwise(from: Chair, steps: Chair) -> Chair {
   claim steps_clockwise(from, result) == steps

@@ -1,0 +1,96 @@
+// Why each suspect chose as they did, for the replay with the lights on.
+import ./blackout { blackout, chose_rightly, wish_at_turn, wish_of }
+import ./choice { Wish, is_right_choice }
+import ./party { Habit, Habits, Suspect, suspect_count }
+import ./ring { Chair, all_chairs, steps_clockwise }
+import ./room { Move, Room, Seating }
+
+pub data Reason {
+  suspect: Suspect,
+  habit: Habit,
+  wish: Wish,
+  own: Chair,
+  chosen: Chair,
+  // The chairs that were left when the suspect's turn came.
+  free: List<Chair>,
+  // The chairs that would have fitted better.
+  missed: List<Chair>,
+  // The other free chairs that fitted just as well.
+  tied: List<Chair>,
+}
+
+// Where everyone is once the first `seated` suspects have sat down.
+pub fn places_after(seated: Int, before: Seating, after: Seating) -> Seating {
+  claim every rank in 0..suspect_count {
+    result[rank] == if rank < seated { after[rank] } else { before[rank] }
+  }
+
+  var places = before
+  for rank in 0..suspect_count {
+    if rank < seated { places[rank] = after[rank] }
+  }
+
+  places
+}
+
+pub fn explain(suspect: Suspect, habits: Habits, room: Room, move: Move) -> Reason {
+  require room.setup.allows(move)
+  spec rank = Int(suspect)
+  spec real = blackout(habits, room, move)
+
+  // The reason is about what really happened.
+  claim result.suspect == suspect and result.habit == habits[rank]
+  claim result.own == room.seating[rank] and result.chosen == real.seating[rank]
+  claim result.wish == wish_at_turn(rank, habits[rank], real.setup, room.seating, real.seating)
+
+  // Its lists hold just the chairs that they say they do.
+  claim every chair: Chair {
+    result.free.has(chair)
+      == (chair != real.setup.detective and not real.seating[..rank].has(chair))
+  }
+
+  claim every chair: Chair {
+    result.missed.has(chair) == result.wish.prefers(chair, result.chosen)
+  }
+
+  claim every chair: Chair {
+    result.tied.has(chair)
+      == (chair != result.chosen
+        and result.free.has(chair)
+        and result.wish.ties(chair, result.chosen))
+  }
+
+  // It makes no false excuse. The chosen chair was free, each better one had really gone, and each
+  // equal one really came later, going clockwise.
+  claim result.free.has(result.chosen)
+  claim every chair in result.missed { not result.free.has(chair) }
+  claim every chair in result.tied {
+    steps_clockwise(result.own, result.chosen) < steps_clockwise(result.own, chair)
+  }
+
+  after = blackout(habits, room, move)
+  turn = Int(suspect)
+  wish = wish_of(habits[turn], after.setup, places_after(turn, room.seating, after.seating))
+  chosen = after.seating[turn]
+  prove wish == wish_at_turn(turn, habits[turn], after.setup, room.seating, after.seating)
+  prove chose_rightly(turn, habits, after.setup, room.seating, after.seating)
+  prove is_right_choice(
+    chosen,
+    wish,
+    room.seating[turn],
+    [after.setup.detective] + after.seating[..turn],
+  )
+  free = all_chairs.filter(
+    chair => chair != after.setup.detective and not after.seating[..turn].has(chair)
+  )
+  Reason {
+    suspect,
+    habit: habits[turn],
+    wish,
+    own: room.seating[turn],
+    chosen,
+    free,
+    missed: all_chairs.filter(chair => wish.prefers(chair, chosen)),
+    tied: free.filter(chair => chair != chosen and wish.ties(chair, chosen)),
+  }
+}

@@ -1,0 +1,19 @@
+import ./party { toward }
+import ./room { Setup }
+
+const thirsty: Habits = [toward(:prop(:sherry)); suspect_count]
+const start = Room { seating: [0, 1, 2, 3, 4, 5], setup: Setup { detective: 7, props: [2, 4, 6] } }
+
+test "a suspect who gets the best chair has missed nothing" {
+  reason = explain(:duchess, thirsty, start, :sit(7))
+  expect (reason.own, reason.chosen) == (0, 2)
+  expect reason.free == [0, 1, 2, 3, 4, 5, 6]
+  expect reason.missed.is_empty() and reason.tied.is_empty()
+}
+
+test "a later suspect's reason has the chairs that had gone, and the one that tied" {
+  reason = explain(:professor, thirsty, start, :sit(7))
+  expect reason.chosen == 4
+  expect reason.free == [0, 4, 5, 6]
+  expect reason.missed == [1, 2, 3] and reason.tied == [0]
+}
