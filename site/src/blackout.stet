@@ -53,7 +53,7 @@ pub spec fn chose_rightly(
 }
 
 pub fn blackout(habits: Habits, room: Room, move: Move) -> Room {
-  proved require room.setup.allows(move)
+  require room.setup.allows(move)
   claim result.setup == room.setup.after(move)
   claim every rank in 0..suspect_count {
     chose_rightly(rank, habits, result.setup, room.seating, result.seating)

@@ -1,6 +1,6 @@
 // The dining room between blackouts, and the detective's one move.
 import ./party { Prop, prop_count, suspect_count }
-import ./ring { Chair }
+import ./ring { Chair, all_chairs }
 
 // Each suspect's chair, in order of rank.
 pub type Seating = [Chair; suspect_count]
@@ -30,6 +30,17 @@ pub fn Setup.allows(self, move: Move) -> Bool {
     :sit(_) => true
     :place(_, chair) => not @props.has(chair)
   }
+}
+
+pub fn Setup.moves(self) -> List<Move> {
+  var moves = all_chairs.map(chair => Move.sit(chair))
+  for prop in Prop.all {
+    for chair in all_chairs {
+      if @allows(:place(prop, chair)) { moves.push(:place(prop, chair)) }
+    }
+  }
+
+  moves
 }
 
 pub fn Setup.after(self, move: Move) -> Setup {
