@@ -1,0 +1,25 @@
+// One case: a dinner to recreate, and what comes to light when it has been.
+import ./party { Habits, Suspect }
+import ./ring { Chair }
+import ./room { Room, Seating }
+
+// No case needs more blackouts than this, and no search looks further.
+pub const longest_par = 4
+
+pub data Mystery {
+  title: Text,
+  brief: Text,
+  habits: Habits,
+  start: Room,
+  // Where the suspects sat on the night the necklace vanished.
+  old_seating: Seating,
+  // The fewest blackouts that will do it.
+  par: Int,
+  thief: Suspect,
+  confession: Text,
+}
+
+// The chair that the jewel case stood in front of, on the night.
+pub fn Mystery.jewel_case(self) -> Chair { @old_seating[Int(@thief)] }
+
+pub fn Mystery.old_chair(self, suspect: Suspect) -> Chair { @old_seating[Int(suspect)] }
