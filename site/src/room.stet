@@ -1,5 +1,5 @@
 // The dining room between blackouts, and the detective's one move.
-import ./party { Prop, prop_count, suspect_count }
+import ./party { Prop, Suspect, prop_count, suspect_count }
 import ./ring { Chair, all_chairs }
 
 // Each suspect's chair, in order of rank.
@@ -11,6 +11,8 @@ pub data Setup { detective: Chair, props: [Chair; prop_count] } where all_differ
 // Everyone has one chair, and no chair holds two people.
 pub data Room { seating: Seating, setup: Setup }
   where all_differ(seating) and not seating.has(setup.detective)
+
+pub fn Room.chair_of(self, suspect: Suspect) -> Chair { @seating[Int(suspect)] }
 
 pub fn all_differ(chairs: [Chair]) -> Bool {
   every later in 0..chairs.size {
