@@ -1,0 +1,114 @@
+// The picture of the table and the people round it.
+import ./art/layout
+import ./art/objects { JewelCase, PropPicture }
+import ./art/portraits { Detective, Portrait, color_of }
+import ./art/scenery { Scenery }
+import ./mystery { Mystery }
+import ./party { Prop, Suspect }
+import ./ring { Chair, all_chairs }
+import ./scene { Scene }
+
+pub view DiningRoom(mystery: Mystery, scene: Scene) {
+  <svg viewBox="-400 -400 800 800" role="img" aria-label="A round table with eight chairs">
+    <Scenery/>
+    <clipPath id="miniature"><circle r="31"/></clipPath>
+    for chair in all_chairs {
+      owner = Suspect.all.first_where(suspect => mystery.old_chair(suspect) == chair)
+      is_right = owner is some(suspect) and scene.is_seated_in(suspect, chair)
+      <Plate chair={chair} owner={owner} is_right={is_right}/>
+    }
+    <JewelCase has_necklace={false}/>
+    for prop in Prop.all {
+      <Glide chair={scene.setup.place_of(prop)} radius={layout.prop_radius} data-prop={prop.name}>
+        <PropPicture prop={prop}/>
+      </Glide>
+    }
+    for suspect in Suspect.all {
+      <Person
+        chair={scene.place_of(suspect)}
+        is_standing={scene.standing.has(suspect)}
+        data-person={suspect.name}
+      >
+        <Portrait suspect={suspect}/>
+        <NameTag name={suspect.title}/>
+      </Person>
+    }
+    <Person chair={scene.setup.detective} is_standing={false} data-person="detective">
+      <Detective/>
+      <g class="you"><NameTag name="You"/></g>
+    </Person>
+  </svg>
+}
+
+// A plate has a miniature of whoever sat there on the night.
+view Plate(chair: Chair, owner: Suspect?, is_right: Bool) {
+  <g
+    class="plate"
+    transform={layout.translate(chair, layout.plate_radius)}
+    data-owner={owner?.name}
+  >
+    <circle cy="2" r="36" fill="#0002"/>
+    if owner is some(suspect) {
+      <circle r="33" fill="#fff" stroke={color_of(suspect)} stroke-width="5"/>
+      <g clip-path="url(#miniature)">
+        <g transform="translate(0 9) scale(0.58)"><Portrait suspect={suspect}/></g>
+      </g>
+    } else {
+      <circle r="34" fill="#fffdf6" stroke="#c9b68a" stroke-width="2"/>
+      <circle r="22" fill="none" stroke="#e6dcc2" stroke-width="2"/>
+    }
+    <g class="chair-number" transform="translate(-28 -24)">
+      <circle r="14"/>
+      <text>"{chair + 1}"</text>
+    </g>
+    if is_right {
+      <g class="tick" transform="translate(27 23)">
+        <circle r="14"/>
+        <path d="M-7 0 l5 5 l9 -10"/>
+      </g>
+    }
+  </g>
+}
+
+view NameTag(name: Str) {
+  live width = 22 + 9 * name.size
+
+  <g class="name-tag" transform="translate(0 50)">
+    <rect x={-@width / 2} y="-12" width={@width} height="24" rx="12"/>
+    <text>{name}</text>
+  </g>
+}
+
+// Someone who stands is a little smaller and off to one side, which leaves their chair in view.
+view Person(chair: Chair, is_standing: Bool, children: view(), ...g) {
+  <g class.standing={is_standing} ...>
+    <Glide
+      chair={chair}
+      radius={if is_standing { layout.standing_radius } else { layout.chair_radius }}
+      lean={if is_standing { 14 } else { 0 }}
+    >
+      <g class="figure">children()</g>
+    </Glide>
+  </g>
+}
+
+// Puts its children upright at a chair's angle. When the chair changes, the style sheet's
+// transition carries them round the table, by the shorter way.
+view Glide(chair: Chair, radius: Int, lean: Int = 0, children: view(), ...g) {
+  var wound: Int = chair
+  live angle = layout.degrees(layout.wind_to(@wound, chair)) + lean
+
+  task remember_winding {
+    restart on chair
+
+    @wound = layout.wind_to(@wound, chair)
+  }
+
+  <g
+    class="glide"
+    style.transform="rotate({@angle}deg) translateY({-radius}px) rotate({-@angle}deg)"
+    ...
+  >
+    children()
+  </g>
+}

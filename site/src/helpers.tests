@@ -1,0 +1,20 @@
+// Ways for page tests to read the picture. Chairs count from 1 here, as they do on the page.
+import test_tabs { BrowserTab, css }
+
+pub const suspects: List<Text> = ["duchess", "bishop", "colonel", "professor", "actress", "nephew"]
+
+// The chair nearest to the angle in a transform that starts with "rotate(90deg)".
+fn chair_at(tab: BrowserTab, selector: Str) -> Int {
+  style = tab.attribute(css(selector), "style") else panic("it has no style")
+  rest = style.cut_text("rotate(").1 else panic("it isn't rotated")
+  degrees = rest.cut_text("deg").0.to_int() else panic("its angle isn't a number")
+  (degrees + 22).floor_div(45).floor_mod(8) + 1
+}
+
+pub fn drawn_chair(tab: BrowserTab, person: Str) -> Int {
+  chair_at(tab, "[data-person={person}] .glide")
+}
+
+pub fn drawn_seating(tab: BrowserTab) -> List<Int> { suspects.map(name => drawn_chair(tab, name)) }
+
+pub fn drawn_place(tab: BrowserTab, prop: Str) -> Int { chair_at(tab, "[data-prop={prop}]") }
