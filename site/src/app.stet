@@ -1,9 +1,12 @@
-import ./dining_room { DiningRoom }
-import ./scene
-import ./stories { stories }
+import ./board { Board }
+import ./desk { Desk }
 
 view Page() {
-  <main class="dark" style.width="780px">
-    <DiningRoom mystery={stories[0]} scene={scene.planning(stories[0].start, none)}/>
-  </main>
+  <div class="dark page">
+    <header><h1>"Musical Chairs " <i>"for"</i> " Suspects"</h1></header>
+    <main>
+      <div class="picture"><Board/></div>
+      <div class="moves"><Desk/></div>
+    </main>
+  </div>
 }

@@ -15,6 +15,20 @@ text { text-anchor: middle; dominant-baseline: central; font-weight: 700; }
 .tick circle { fill: #24854a; stroke: #fff; stroke-width: 2; }
 .tick path { fill: none; stroke: #fff; stroke-width: 3.5; stroke-linecap: round; stroke-linejoin: round; }
 
+.prop { transition: transform 0.15s; }
+.held { transform: translateY(-10px) scale(1.25); }
+
+.darkness { opacity: 0; transition: opacity 0.35s; }
+.darkness rect { fill: #03040c; opacity: 0.92; }
+.fallen { opacity: 1; }
+.fallen :global(.pupil) { animation: glance 1.3s ease-in-out infinite; }
+.pipe-glow { fill: #ff7a2a; }
+@keyframes glance {
+  20%, 40% { transform: translateX(-2.5px); }
+  60%, 85% { transform: translateX(2.5px); }
+}
+
 @media (prefers-reduced-motion: reduce) {
   .glide, .figure { transition: none; }
+  .fallen :global(.pupil) { animation: none; }
 }

@@ -1,14 +1,14 @@
 // The picture of the table and the people round it.
 import ./art/layout
 import ./art/objects { JewelCase, PropPicture }
-import ./art/portraits { Detective, Portrait, color_of }
+import ./art/portraits { Detective, Eyes, Portrait, color_of }
 import ./art/scenery { Scenery }
 import ./mystery { Mystery }
 import ./party { Prop, Suspect }
 import ./ring { Chair, all_chairs }
 import ./scene { Scene }
 
-pub view DiningRoom(mystery: Mystery, scene: Scene) {
+pub view DiningRoom(mystery: Mystery, scene: Scene, is_dark: Bool, held: Prop?) {
   <svg viewBox="-400 -400 800 800" role="img" aria-label="A round table with eight chairs">
     <Scenery/>
     <clipPath id="miniature"><circle r="31"/></clipPath>
@@ -20,7 +20,7 @@ pub view DiningRoom(mystery: Mystery, scene: Scene) {
     <JewelCase has_necklace={false}/>
     for prop in Prop.all {
       <Glide chair={scene.setup.place_of(prop)} radius={layout.prop_radius} data-prop={prop.name}>
-        <PropPicture prop={prop}/>
+        <g class="prop" class.held={held == prop}><PropPicture prop={prop}/></g>
       </Glide>
     }
     for suspect in Suspect.all {
@@ -37,7 +37,24 @@ pub view DiningRoom(mystery: Mystery, scene: Scene) {
       <Detective/>
       <g class="you"><NameTag name="You"/></g>
     </Person>
+    <Darkness scene={scene} is_dark={is_dark}/>
   </svg>
+}
+
+// It's always drawn, so that it can fade in and out, and so that its eyes start out on their faces.
+view Darkness(scene: Scene, is_dark: Bool) {
+  <g class="darkness" class.fallen={is_dark}>
+    <rect x="-400" y="-400" width="800" height="800"/>
+    for suspect in Suspect.all {
+      <Person chair={scene.place_of(suspect)} is_standing={scene.standing.has(suspect)}>
+        <Eyes/>
+      </Person>
+    }
+    <Person chair={scene.setup.detective} is_standing={false}>
+      <Eyes/>
+      <ellipse class="pipe-glow" cx="27" cy="8" rx="6" ry="3"/>
+    </Person>
+  </g>
 }
 
 // A plate has a miniature of whoever sat there on the night.

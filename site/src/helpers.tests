@@ -1,5 +1,5 @@
 // Ways for page tests to read the picture. Chairs count from 1 here, as they do on the page.
-import test_tabs { BrowserTab, css }
+import test_tabs { BrowserTab, css, wait }
 
 pub const suspects: List<Text> = ["duchess", "bishop", "colonel", "professor", "actress", "nephew"]
 
@@ -18,3 +18,15 @@ pub fn drawn_chair(tab: BrowserTab, person: Str) -> Int {
 pub fn drawn_seating(tab: BrowserTab) -> List<Int> { suspects.map(name => drawn_chair(tab, name)) }
 
 pub fn drawn_place(tab: BrowserTab, prop: Str) -> Int { chair_at(tab, "[data-prop={prop}]") }
+
+pub fn prompt(tab: BrowserTab) -> Text { tab.texts(css(".desk [role=status]")).join(" ") }
+
+pub fn lights_out(tab: BrowserTab) {
+  tab.click("Lights out")
+  wait(4s)
+}
+
+pub fn move_prop(tab: BrowserTab, prop: Str, chair: Int) {
+  tab.click("The {prop}, at chair {drawn_place(tab, prop)}")
+  tab.click("Put the {prop} at chair {chair}")
+}

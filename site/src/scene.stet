@@ -1,5 +1,7 @@
 // What the room looks like at one moment, which may be partway through a blackout.
+import ./inquiry { Round }
 import ./party { Suspect }
+import ./reasons { places_after }
 import ./ring { Chair }
 import ./room { Move, Room, Seating, Setup }
 
@@ -25,4 +27,17 @@ pub fn Scene.place_of(self, suspect: Suspect) -> Chair { @places[Int(suspect)] }
 
 pub fn Scene.is_seated_in(self, suspect: Suspect, chair: Chair) -> Bool {
   @place_of(suspect) == chair and not @standing.has(suspect)
+}
+
+pub fn Scene.count_right(self, old_seating: Seating) -> Int {
+  Suspect.all.count(suspect => @is_seated_in(suspect, old_seating[Int(suspect)]))
+}
+
+// The room during a blackout, once the first `seated` suspects have sat down.
+pub fn during(round: Round, seated: Int) -> Scene {
+  Scene {
+    setup: round.after.setup,
+    places: places_after(seated, round.before.seating, round.after.seating),
+    standing: Suspect.all.filter(suspect => Int(suspect) >= seated),
+  }
 }

@@ -17,6 +17,9 @@ pub fn point(chair: Chair, radius: Int) -> Point {
   Point { x: (F64(radius) * angle.sin()).round(), y: (-F64(radius) * angle.cos()).round() }
 }
 
+// How far across the picture a coordinate is.
+pub fn percent(coordinate: F64) -> F64 { 50.0 + coordinate / 8.0 }
+
 pub fn translate(chair: Chair, radius: Int) -> Text {
   at = point(chair, radius)
   "translate({at.x} {at.y})"

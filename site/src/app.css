@@ -1,0 +1,29 @@
+.page {
+  --picture-size: clamp(480px, min(100dvh - 84px, 100vw - 480px), 900px);
+  max-width: calc(var(--picture-size) + 510px);
+  margin: 0 auto;
+  padding: 0 20px 20px;
+}
+
+header { display: flex; align-items: center; gap: 8px; min-height: 64px; }
+h1 { flex: 1; margin: 0; color: var(--gold); font-size: 1.55rem; font-weight: 700; line-height: 1.1; }
+h1 i { color: var(--faded); font-weight: 400; }
+
+main {
+  display: grid;
+  grid-template:
+    "picture brief" auto
+    "picture suspects" auto
+    "picture moves" auto
+    "picture notes" 1fr / var(--picture-size) minmax(0, 1fr);
+  gap: 12px 28px;
+}
+.picture { grid-area: picture; position: sticky; top: 12px; align-self: start; }
+.moves { grid-area: moves; }
+
+@media (max-width: 900px) {
+  .page { max-width: 620px; padding: 0 10px 24px; }
+  h1 { font-size: 1.15rem; }
+  main { grid-template: "brief" "picture" "moves" "suspects" "notes" / minmax(0, 1fr); }
+  .picture { position: static; }
+}

@@ -1,0 +1,92 @@
+// The state of play, and everything that the player can do to it.
+import ./inquiry { Inquiry, Round }
+import ./party { Prop, suspect_count }
+import ./ring { Chair }
+import ./room { Move }
+import ./scene
+import ./stories { stories }
+
+pub type Phase = lit | dark(round: Round, seated: Int)
+
+pub var case = Inquiry(stories[0])
+pub var phase = Phase.lit
+
+// The move that will be made when the lights go out. With none, the detective stays put.
+pub var plan: Move? = none
+
+// An object that has been picked up, and has yet to be put down.
+pub var held: Prop? = none
+
+pub live setup = @case.room().setup
+pub live next_move = @plan else Move.sit(@setup.detective)
+pub live is_dark = @phase is :dark(_, _)
+pub live can_plan = @phase == :lit and not @case.is_solved()
+
+pub live shown = match @phase {
+  :lit => scene.planning(@case.room(), @plan)
+  :dark(round, seated) => scene.during(round, seated)
+}
+
+// Puts down whatever is held in front of this chair, or else takes the chair.
+pub fn choose_chair(chair: Chair) {
+  if not @can_plan { return }
+  if @held is some(prop) {
+    put_down(prop, chair)
+  } else {
+    @plan = if chair == @setup.detective { none } else { Move.sit(chair) }
+  }
+}
+
+pub fn pick_up(prop: Prop) {
+  if not @can_plan { return }
+  @held = prop
+
+  // There's only one move for each blackout, so any other that was planned is taken back.
+  if not (@plan is some(:place(planned, _)) and planned == prop) { @plan = none }
+}
+
+pub fn let_go() { @held = none }
+
+// An object can go in an empty place, or back where it came from.
+pub fn has_room_for(prop: Prop, chair: Chair) -> Bool {
+  @setup.allows(:place(prop, chair)) or @setup.place_of(prop) == chair
+}
+
+fn put_down(prop: Prop, chair: Chair) {
+  if not has_room_for(prop, chair) { return }
+  @plan = if @setup.place_of(prop) == chair { none } else { Move.place(prop, chair) }
+  @held = none
+}
+
+// The case only changes when the lights come back, so nothing on the page gives the result away.
+pub action lights_out() {
+  skip if running
+
+  if not @can_plan or @held is not none { return }
+  var next = copy @case
+  if not next.play(@next_move) { return }
+  round = next.rounds[next.rounds.size - 1]
+  for seated in 0..=suspect_count {
+    @phase = :dark(round, seated)
+    await sleep(if seated == 0 or seated == suspect_count { 650ms } else { 380ms })
+  }
+
+  show(next)
+}
+
+pub fn undo() {
+  moves = @case.moves()
+  if @is_dark or moves.is_empty() { return }
+  show(Inquiry.resume(@case.mystery, moves[..moves.size - 1]))
+}
+
+pub fn start_over() {
+  if not @is_dark { show(Inquiry(@case.mystery)) }
+}
+
+fn show(take next: Inquiry) {
+  @case = next
+  @phase = :lit
+  @plan = none
+  @held = none
+}

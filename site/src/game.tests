@@ -1,0 +1,70 @@
+import test_tabs { css, open_tab, wait }
+import ./helpers { drawn_chair, drawn_place, drawn_seating, move_prop, prompt }
+
+with test_tabs
+
+const first_seating = [7, 8, 4, 1, 3, 6]
+
+test "taking a suspect's chair makes them stand, and going back seats them again" {
+  tab = open_tab("/")
+  tab.click("Take chair 4")
+  expect prompt(tab) == "Your plan: Take chair 4."
+  expect drawn_chair(tab, "detective") == 4
+  expect tab.texts(css("[data-person].standing")) == ["Colonel"]
+  tab.click("Take chair 2")
+  expect tab.count(css("[data-person].standing")) == 0
+  expect prompt(tab).starts_with("Take any chair")
+}
+
+test "in the dark, the suspects sit down one at a time in order of rank" {
+  tab = open_tab("/")
+  tab.click("Take chair 4")
+  tab.click("Lights out")
+  wait(100ms)
+  expect tab.count(css(".darkness.fallen")) == 1
+  expect tab.count(css("[data-person].standing")) == 6
+  wait(1s)
+  expect drawn_seating(tab) == [8, 7, 4, 1, 3, 6]
+  expect tab.texts(css("[data-person].standing")) == ["Colonel", "Professor", "Actress", "Nephew"]
+  wait(3s)
+  expect drawn_seating(tab) == [8, 7, 6, 1, 2, 3]
+  expect tab.count(css(".darkness.fallen")) == 0 and tab.count(css("[data-person].standing")) == 0
+}
+
+test "only the latest move is planned, whether it's a chair or an object" {
+  tab = open_tab("/")
+  tab.click("Take chair 5")
+  move_prop(tab, "cat", 4)
+  expect drawn_chair(tab, "detective") == 2 and drawn_place(tab, "cat") == 4
+  move_prop(tab, "sherry", 4)
+  expect drawn_place(tab, "cat") == 8 and drawn_place(tab, "sherry") == 4
+  expect prompt(tab) == "Your plan: Move the sherry to chair 4."
+  tab.click("Take chair 5")
+  expect drawn_chair(tab, "detective") == 5 and drawn_place(tab, "sherry") == 7
+}
+
+test "an object can't be put on another, and the lights stay on until it's put down" {
+  tab = open_tab("/")
+  tab.click("The cat, at chair 8")
+  expect tab.is_disabled("Put the cat at chair 7") and tab.is_disabled("Lights out")
+  tab.click("The cat, at chair 8")
+  expect tab.is_enabled("Take chair 7") and tab.is_enabled("Lights out")
+}
+
+test "putting an object back where it was is no move at all" {
+  tab = open_tab("/")
+  move_prop(tab, "cat", 4)
+  move_prop(tab, "cat", 8)
+  expect drawn_place(tab, "cat") == 8 and prompt(tab).starts_with("Take any chair")
+}
+
+test "nothing can be changed in the dark, and a double click is one blackout" {
+  tab = open_tab("/")
+  move_prop(tab, "cat", 4)
+  tab.double_click("Lights out")
+  expect tab.is_disabled("Take chair 1") and tab.is_disabled("Undo")
+  wait(8s)
+  tab.click("Undo")
+  expect drawn_seating(tab) == first_seating and drawn_place(tab, "cat") == 8
+  expect tab.is_disabled("Undo")
+}

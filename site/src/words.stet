@@ -1,0 +1,33 @@
+// The game's terms, in English.
+import ./party { Focus, Habit, Suspect }
+import ./ring { Chair }
+import ./room { Move, Setup }
+
+pub fn chair_name(chair: Chair) -> Text { "chair {chair + 1}" }
+
+pub fn blackouts(count: Int) -> Text { count.with_noun("blackout", "blackouts") }
+
+// What `suspect` has a habit about. It can be themselves, which means the chair that they've left.
+pub fn focus_name(focus: Focus, suspect: Suspect) -> Text {
+  match focus {
+    :suspect(other) if other == suspect => "{suspect.their} last chair"
+    :suspect(other) => "the {other.title}"
+    :prop(prop) => "the {prop.name}"
+    :landmark(landmark) => "the {landmark.name}"
+    :detective => "you"
+  }
+}
+
+pub fn habit_text(habit: Habit, suspect: Suspect) -> Text {
+  verb = if habit.pull == :toward { "edges toward" } else { "avoids" }
+  "{verb} {focus_name(habit.focus, suspect)}"
+}
+
+// A move that's made from `setup`, as an order to the detective.
+pub fn move_text(move: Move, setup: Setup) -> Text {
+  match move {
+    :sit(chair) if chair == setup.detective => "Stay in {chair_name(chair)}"
+    :sit(chair) => "Take {chair_name(chair)}"
+    :place(prop, chair) => "Move the {prop.name} to {chair_name(chair)}"
+  }
+}
