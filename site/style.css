@@ -5,16 +5,36 @@
 :root {
   color-scheme: dark;
   --gold: #e0b955;
-  --cream: #f6ecd4;
   --faded: #b4bdae;
   --green: #7fd69b;
-  --wall: #101b1a;
-  --panel: #182826;
-  --rule: #33473f;
   --font-sans: "Iowan Old Style", "Palatino Linotype", Palatino, "Liberation Serif", Georgia, serif;
   --font-heading: var(--font-sans);
   --font-figures: system-ui, sans-serif;
   --font-size: 17px;
 }
 
-body { background: var(--wall); color: var(--cream); }
+:root, .dark {
+  --background: #101b1a;
+  --foreground: #f6ecd4;
+  --card: #182826;
+  --popover: #182826;
+  --secondary: #2a3e39;
+  --muted: #2a3e39;
+  --accent: #35504a;
+  --border: #33473f;
+}
+
+/* The box that holds the next thing to do, whether that's a move, a replay or the verdict. */
+.desk {
+  display: grid;
+  gap: 10px;
+  padding: 12px 16px 16px;
+  border: 1px solid #6d5a2c;
+  border-radius: 12px;
+  background: var(--card);
+}
+.desk p { margin: 0; line-height: 1.35; }
+
+.buttons { display: flex; flex-wrap: wrap; gap: 8px; }
+.buttons button { min-height: 44px; font-size: 1rem; }
+.buttons .primary { flex: 1; font-weight: 700; }

@@ -19,6 +19,8 @@ main {
   gap: 12px 28px;
 }
 .picture { grid-area: picture; position: sticky; top: 12px; align-self: start; }
+.brief { grid-area: brief; }
+.suspects { grid-area: suspects; }
 .moves { grid-area: moves; }
 
 @media (max-width: 900px) {

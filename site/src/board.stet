@@ -12,6 +12,7 @@ pub view Board() {
       scene={game.shown}
       is_dark={game.is_dark}
       held={game.held}
+      is_solved={game.case.is_solved()}
     />
     for chair in all_chairs { <ChairButton chair={chair}/> }
     for prop in Prop.all { <PropButton prop={prop}/> }

@@ -28,7 +28,12 @@ text { text-anchor: middle; dominant-baseline: central; font-weight: 700; }
   60%, 85% { transform: translateX(2.5px); }
 }
 
+.jewel-case { animation: slide-over 1s 0.6s ease-in-out backwards; }
+.spotlight, .jewel-case :global(.necklace) { animation: appear 0.7s 1.4s backwards; }
+@keyframes slide-over { from { transform: translate(0, 0) scale(1); } }
+@keyframes appear { from { opacity: 0; } }
+
 @media (prefers-reduced-motion: reduce) {
   .glide, .figure { transition: none; }
-  .fallen :global(.pupil) { animation: none; }
+  .fallen :global(.pupil), .jewel-case { animation: none; }
 }

@@ -8,7 +8,7 @@ import ./party { Prop, Suspect }
 import ./ring { Chair, all_chairs }
 import ./scene { Scene }
 
-pub view DiningRoom(mystery: Mystery, scene: Scene, is_dark: Bool, held: Prop?) {
+pub view DiningRoom(mystery: Mystery, scene: Scene, is_dark: Bool, held: Prop?, is_solved: Bool) {
   <svg viewBox="-400 -400 800 800" role="img" aria-label="A round table with eight chairs">
     <Scenery/>
     <clipPath id="miniature"><circle r="31"/></clipPath>
@@ -17,7 +17,6 @@ pub view DiningRoom(mystery: Mystery, scene: Scene, is_dark: Bool, held: Prop?) 
       is_right = owner is some(suspect) and scene.is_seated_in(suspect, chair)
       <Plate chair={chair} owner={owner} is_right={is_right}/>
     }
-    <JewelCase has_necklace={false}/>
     for prop in Prop.all {
       <Glide chair={scene.setup.place_of(prop)} radius={layout.prop_radius} data-prop={prop.name}>
         <g class="prop" class.held={held == prop}><PropPicture prop={prop}/></g>
@@ -37,8 +36,30 @@ pub view DiningRoom(mystery: Mystery, scene: Scene, is_dark: Bool, held: Prop?) 
       <Detective/>
       <g class="you"><NameTag name="You"/></g>
     </Person>
+    if is_solved {
+      <Denouement chair={mystery.jewel_case()}/>
+    } else {
+      <JewelCase has_necklace={false}/>
+    }
     <Darkness scene={scene} is_dark={is_dark}/>
   </svg>
+}
+
+// The jewel case slides from the middle of the table to where it stood, and a spotlight finds it.
+view Denouement(chair: Chair) {
+  live light = layout.point(chair, 246)
+  live place = layout.point(chair, layout.plate_radius)
+
+  <radialGradient id="spotlight" gradientUnits="userSpaceOnUse" cx={@light.x} cy={@light.y} r="175">
+    <stop offset="0" stop-color="#ffe9a8" stop-opacity="0.12"/>
+    <stop offset="0.72" stop-color="#ffe9a8" stop-opacity="0.1"/>
+    <stop offset="0.8" stop-color="#03040c" stop-opacity="0.55"/>
+    <stop offset="1" stop-color="#03040c" stop-opacity="0.68"/>
+  </radialGradient>
+  <rect class="spotlight" x="-400" y="-400" width="800" height="800" fill="url(#spotlight)"/>
+  <g class="jewel-case" style.transform="translate({@place.x}px, {@place.y}px) scale(1.5)">
+    <JewelCase has_necklace={true}/>
+  </g>
 }
 
 // It's always drawn, so that it can fade in and out, and so that its eyes start out on their faces.
@@ -74,17 +95,22 @@ view Plate(chair: Chair, owner: Suspect?, is_right: Bool) {
       <circle r="34" fill="#fffdf6" stroke="#c9b68a" stroke-width="2"/>
       <circle r="22" fill="none" stroke="#e6dcc2" stroke-width="2"/>
     }
-    <g class="chair-number" transform="translate(-28 -24)">
+    <g class="chair-number" transform={beside_plate(chair, -35)}>
       <circle r="14"/>
       <text>"{chair + 1}"</text>
     </g>
     if is_right {
-      <g class="tick" transform="translate(27 23)">
+      <g class="tick" transform={beside_plate(chair, 35)}>
         <circle r="14"/>
         <path d="M-7 0 l5 5 l9 -10"/>
       </g>
     }
   </g>
+}
+
+// Badges go to the diner's left and right, where no name or object can cover them.
+fn beside_plate(chair: Chair, offset: Int) -> Text {
+  "rotate({layout.degrees(chair)}) translate({offset} -6) rotate({-layout.degrees(chair)})"
 }
 
 view NameTag(name: Str) {

@@ -6,6 +6,10 @@ import ./room { Room, Seating }
 // No case needs more blackouts than this, and no search looks further.
 pub const longest_par = 4
 
+pub const most_stars = 3
+
+pub type Stars = Int where 1 <= it <= most_stars
+
 pub data Mystery {
   title: Text,
   brief: Text,
@@ -23,3 +27,7 @@ pub data Mystery {
 pub fn Mystery.jewel_case(self) -> Chair { @old_seating[Int(@thief)] }
 
 pub fn Mystery.old_chair(self, suspect: Suspect) -> Chair { @old_seating[Int(suspect)] }
+
+pub fn Mystery.stars(self, blackouts: Int) -> Stars {
+  if blackouts <= @par { 3 } else if blackouts <= @par + 2 { 2 } else { 1 }
+}

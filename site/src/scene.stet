@@ -29,10 +29,6 @@ pub fn Scene.is_seated_in(self, suspect: Suspect, chair: Chair) -> Bool {
   @place_of(suspect) == chair and not @standing.has(suspect)
 }
 
-pub fn Scene.count_right(self, old_seating: Seating) -> Int {
-  Suspect.all.count(suspect => @is_seated_in(suspect, old_seating[Int(suspect)]))
-}
-
 // The room during a blackout, once the first `seated` suspects have sat down.
 pub fn during(round: Round, seated: Int) -> Scene {
   Scene {

@@ -10,7 +10,7 @@ pub const stories: List<Mystery> = [
     brief: "The Duchess can’t abide detectives, and belongs in chair 5. Where would you have"
       + " to sit to drive her there?",
     habits: [
-      away(:detective), toward(:prop(:sherry)), toward(:suspect(:bishop)), toward(:prop(:cat)),
+      away(:detective), toward(:prop(:sherry)), away(:landmark(:window)), toward(:prop(:cat)),
       toward(:landmark(:fire)), toward(:prop(:trifle)),
     ],
     start: Room { seating: [6, 7, 3, 0, 2, 5], setup: Setup { detective: 1, props: [6, 7, 2] } },

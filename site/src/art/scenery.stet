@@ -89,6 +89,7 @@ view Landmarks() {
   for landmark in Landmark.all {
     <g transform="rotate({layout.degrees(landmark.chair)}) translate(0 -452)">
       <path d="M-150 0 H150 L0 -150Z" fill="#1c1512"/>
+      if landmark == :fire { <circle cy="30" r="140" fill="url(#firelight)"/> }
       <g transform="scale(1.05)"><LandmarkPicture landmark={landmark}/></g>
     </g>
   }
@@ -104,7 +105,6 @@ pub view LandmarkPicture(landmark: Landmark) {
 }
 
 view Fireplace() {
-  <circle cy="30" r="130" fill="url(#firelight)" stroke="none"/>
   <path d="M-62 42 V-30 H62 V42Z" fill="#b9ad98"/>
   <path d="M-68 -38 H68 V-27 H-68Z M-74 40 H74 V50 H-74Z" fill="#d8cdb8"/>
   <path d="M-42 40 V4 Q-42 -18 0 -18 Q42 -18 42 4 V40Z" fill="#160d09"/>

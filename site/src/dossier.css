@@ -1,0 +1,46 @@
+p, h2, ol { margin: 0; }
+
+.heading { display: flex; flex-wrap: wrap; align-items: baseline; justify-content: space-between; gap: 0 12px; }
+h2 { font-size: 1.4rem; font-weight: 700; }
+.tally { color: var(--gold); white-space: nowrap; }
+.brief > p { margin-top: 2px; color: var(--faded); font-style: italic; line-height: 1.35; }
+
+.captions {
+  display: flex;
+  justify-content: space-between;
+  margin-bottom: 4px;
+  color: var(--faded);
+  font: 11px var(--font-figures);
+  letter-spacing: 0.06em;
+  text-transform: uppercase;
+}
+
+ol { display: grid; gap: 3px; padding: 0; list-style: none; }
+
+.suspect {
+  position: relative;
+  display: flex;
+  align-items: center;
+  gap: 8px;
+  margin: 0;
+  padding: 2px 10px 0 6px;
+  border-left: 4px solid;
+  border-radius: 6px;
+  background: var(--card);
+}
+.face { flex: none; align-self: end; width: 38px; height: 43px; }
+.habit { flex: 1; line-height: 1.15; }
+.focus { flex: none; width: 34px; height: 34px; }
+.ban { fill: none; stroke: #d8382c; stroke-width: 7; }
+
+.chairs {
+  display: flex;
+  flex: none;
+  align-items: center;
+  justify-content: end;
+  gap: 4px;
+  width: 3.4em;
+  font: 600 15px var(--font-figures);
+  white-space: nowrap;
+}
+.right { color: var(--green); }

@@ -1,0 +1,36 @@
+import test_tabs { css, open_tab }
+import ./helpers { drawn_chair, drawn_seating, lights_out }
+
+with test_tabs
+
+test "the thief is revealed beside the jewel case, and only at the end" {
+  tab = open_tab("/")
+  tab.click("Take chair 1")
+  expect tab.count(css(".necklace")) == 0 and not tab.is_visible("It was the Nephew!")
+  lights_out(tab)
+  expect drawn_seating(tab) == [5, 7, 6, 8, 2, 3]
+  expect tab.is_visible("It was the Nephew!") and tab.count(css(".necklace")) == 1
+  expect tab.is_visible("Now the butler remembers: the jewel case stood at chair 3.")
+
+  // Chair 3 is straight to the right of the table's center.
+  expect drawn_chair(tab, "nephew") == 3
+  expect (tab.attribute(css(".jewel-case"), "style") else "").contains("translate(170px, 0px)")
+  expect tab.is_disabled("Take chair 4")
+}
+
+test "each extra blackout is counted, and costs stars" {
+  (wasted, stars, ending) = each(
+    (0, 3, "1 blackout. Nobody could do it in fewer."),
+    (1, 2, "2 blackouts. It can be done in 1."),
+    (2, 2, "3 blackouts. It can be done in 1."),
+    (3, 1, "4 blackouts. It can be done in 1."),
+  )
+  tab = open_tab("/")
+  for _ in 0..wasted { lights_out(tab) }
+  tab.click("Take chair 1")
+  lights_out(tab)
+  expect tab.has_text(css(".score"), "Solved in {ending}")
+  expect tab.count(css(".score .earned")) == stars
+  tab.click("Play again")
+  expect tab.texts(css(".tally")) == ["0 blackouts · par 1"]
+}
