@@ -6,13 +6,13 @@ pub const suspect_count = 6
 pub const prop_count = 3
 
 // The suspects, from the highest rank to the lowest.
-pub table Suspect | title: Str  | their: Str {
-  duchess         | "Duchess"   | "her"
-  bishop          | "Bishop"    | "his"
-  colonel         | "Colonel"   | "his"
-  professor       | "Professor" | "her"
-  actress         | "Actress"   | "her"
-  nephew          | "Nephew"    | "his"
+pub table Suspect | title: Str  | they: Str | their: Str {
+  duchess         | "Duchess"   | "She" | "her"
+  bishop          | "Bishop"    | "He" | "his"
+  colonel         | "Colonel"   | "He" | "his"
+  professor       | "Professor" | "She" | "her"
+  actress         | "Actress"   | "She" | "her"
+  nephew          | "Nephew"    | "He" | "his"
 }
 
 // The objects on the table, which the detective can move.

@@ -1,0 +1,76 @@
+// Puts a suspect's reason into sentences. Every chair that they name comes from the Reason.
+import ./party { Suspect }
+import ./reasons { Reason }
+import ./ring { Chair, distance }
+import ./room { Room }
+import ./words { chair_name }
+
+pub fn headline(reason: Reason) -> Text {
+  verb = if reason.chosen == reason.own { "keeps" } else { "takes" }
+  "The {reason.suspect.title} {verb} {chair_name(reason.chosen)}"
+}
+
+// `after` is the room as the blackout left it, which says who has the chairs that were missed.
+pub fn account(reason: Reason, after: Room) -> Text {
+  var sentences: List<Text> = [motive(reason)]
+  if not reason.missed.is_empty() { sentences.push(regret(reason, after)) }
+  sentences.push(best_left(reason))
+  if not reason.tied.is_empty() { sentences.push(tiebreak(reason)) }
+  sentences.join(" ")
+}
+
+fn motive(reason: Reason) -> Text {
+  anchor = chair_name(reason.wish.anchor)
+  whereabouts = match reason.habit.focus {
+    :suspect(other) if other == reason.suspect => "which was {anchor}"
+    :suspect(other) if Int(other) < Int(reason.suspect) => "who has just sat down in {anchor}"
+    :suspect(_) => "who is still standing behind {anchor}"
+    :prop(_) => "which is at {anchor}"
+    :landmark(_) => "which is behind {anchor}"
+    :detective => "and you are in {anchor}"
+  }
+
+  "{reason.suspect.they} {words.habit_text(reason.habit, reason.suspect)}, {whereabouts}."
+}
+
+fn regret(reason: Reason, after: Room) -> Text {
+  better = if reason.wish.pull == :toward { "nearer" } else { "farther" }
+  if reason.missed is [only] {
+    verb = if only == after.setup.detective { "have" } else { "has" }
+    return "Chair {only + 1} would be {better}, but {holder(only, after)} {verb} it."
+  }
+
+  "Chairs {listed(reason.missed)} would be {better}, but they’re taken."
+}
+
+fn holder(chair: Chair, room: Room) -> Text {
+  if chair == room.setup.detective { return "you" }
+  suspect = Suspect.all.first_where(suspect => room.chair_of(suspect) == chair)
+    else panic("a chair is only missed if someone has it")
+  "the {suspect.title}"
+}
+
+fn best_left(reason: Reason) -> Text {
+  best = if reason.wish.pull == :toward { "nearest" } else { "farthest" }
+  gap = distance(reason.chosen, reason.wish.anchor)
+  places = gap.with_noun("place", "places")
+  if not reason.tied.is_empty() {
+    equals = (reason.tied + [reason.chosen]).sorted()
+    return "The {best} free chairs are {listed(equals)}, each {places} away."
+  }
+
+  if gap == 0 { return "That very chair is free." }
+  "The {best} free chair is {reason.chosen + 1}, which is {places} away."
+}
+
+fn tiebreak(reason: Reason) -> Text {
+  their = reason.suspect.their
+  if reason.chosen == reason.own { return "One of them is {their} own, and that comes first." }
+  "Going clockwise from {their} own {chair_name(reason.own)}, {chair_name(reason.chosen)} comes first."
+}
+
+// Gives "2, 3 and 8", for two chairs or more.
+fn listed(chairs: [Chair]) -> Text {
+  numbers = chairs.map(chair => "{chair + 1}")
+  "{numbers[..numbers.size - 1].join(", ")} and {numbers[numbers.size - 1]}"
+}

@@ -1,0 +1,52 @@
+import ./blackout { blackout }
+import ./party { Habit, Habits, away, suspect_count, toward }
+import ./reasons { explain }
+import ./room { Move, Setup }
+
+const start = Room { seating: [0, 1, 2, 3, 4, 5], setup: Setup { detective: 7, props: [2, 4, 6] } }
+
+// What's said of one suspect, when all six have the same habit.
+fn told(suspect: Suspect, habit: Habit, move: Move = :sit(7)) -> Text {
+  habits: Habits = [habit; suspect_count]
+  reason = explain(suspect, habits, start, move)
+  "{headline(reason)}: {account(reason, blackout(habits, start, move))}"
+}
+
+expect told(:duchess, toward(:prop(:sherry)))
+  == "The Duchess takes chair 3: She edges toward the sherry, which is at chair 3. That very chair is free."
+
+expect told(:bishop, toward(:prop(:sherry)))
+  == "The Bishop keeps chair 2: He edges toward the sherry, which is at chair 3."
+    + " Chair 3 would be nearer, but the Duchess has it."
+    + " The nearest free chairs are 2 and 4, each 1 place away."
+    + " One of them is his own, and that comes first."
+
+expect told(:professor, toward(:prop(:sherry)))
+  == "The Professor takes chair 5: She edges toward the sherry, which is at chair 3."
+    + " Chairs 2, 3 and 4 would be nearer, but they’re taken."
+    + " The nearest free chairs are 1 and 5, each 2 places away."
+    + " Going clockwise from her own chair 4, chair 5 comes first."
+
+expect told(:duchess, away(:suspect(:colonel)), move: :sit(6))
+  == "The Duchess takes chair 6: She avoids the Colonel, who is still standing behind chair 3."
+    + " Chair 7 would be farther, but you have it."
+    + " The farthest free chairs are 6 and 8, each 3 places away."
+    + " Going clockwise from her own chair 1, chair 6 comes first."
+
+expect told(:duchess, away(:suspect(:duchess)))
+  == "The Duchess takes chair 5: She avoids her last chair, which was chair 1."
+    + " The farthest free chair is 5, which is 4 places away."
+
+expect told(:bishop, away(:suspect(:duchess)))
+  == "The Bishop takes chair 1: He avoids the Duchess, who has just sat down in chair 5."
+    + " The farthest free chair is 1, which is 4 places away."
+
+expect told(:duchess, away(:detective)).contains("She avoids you, and you are in chair 8.")
+expect told(:duchess, away(:landmark(:window))).contains("the window, which is behind chair 2.")
+
+test "every reason can be told" (habits: Habits, chair: Chair, suspect: Suspect) {
+  reason = explain(suspect, habits, start, :sit(chair))
+  text = account(reason, blackout(habits, start, :sit(chair)))
+  expect text.contains("would be") == not reason.missed.is_empty()
+  expect text.contains("comes first") == not reason.tied.is_empty()
+}
