@@ -38,3 +38,12 @@
 .buttons { display: flex; flex-wrap: wrap; gap: 8px; }
 .buttons button { min-height: 44px; font-size: 1rem; }
 .buttons .primary { flex: 1; font-weight: 700; }
+
+.caption {
+  display: flex;
+  justify-content: space-between;
+  color: var(--faded);
+  font: 11px var(--font-figures);
+  letter-spacing: 0.06em;
+  text-transform: uppercase;
+}

@@ -21,6 +21,7 @@ main {
 .picture { grid-area: picture; position: sticky; top: 12px; align-self: start; }
 .brief { grid-area: brief; }
 .suspects { grid-area: suspects; }
+.notes { grid-area: notes; }
 .moves { grid-area: moves; }
 
 @media (max-width: 900px) {

@@ -2,6 +2,7 @@ import ./board { Board }
 import ./desk { Desk }
 import ./dossier { Brief, Suspects }
 import ./game
+import ./replay { Notebook, Replay }
 import ./verdict { Verdict }
 
 view Page() {
@@ -12,8 +13,15 @@ view Page() {
       <div class="picture"><Board/></div>
       <div class="suspects"><Suspects/></div>
       <div class="moves">
-        if game.case.thief() is some(thief) { <Verdict thief={thief}/> } else { <Desk/> }
+        if game.phase is :replay(number, round, seated) {
+          <Replay number={number} round={round} seated={seated}/>
+        } else if game.case.thief() is some(thief) {
+          <Verdict thief={thief}/>
+        } else {
+          <Desk/>
+        }
       </div>
+      <div class="notes"><Notebook/></div>
     </main>
   </div>
 }

@@ -12,7 +12,8 @@ pub view Board() {
       scene={game.shown}
       is_dark={game.is_dark}
       held={game.held}
-      is_solved={game.case.is_solved()}
+      is_solved={game.case.is_solved() and not game.is_replaying}
+      reason={game.reason}
     />
     for chair in all_chairs { <ChairButton chair={chair}/> }
     for prop in Prop.all { <PropButton prop={prop}/> }

@@ -5,12 +5,15 @@ import ./art/portraits { Detective, Eyes, Portrait, color_of }
 import ./art/scenery { Scenery }
 import ./mystery { Mystery }
 import ./party { Prop, Suspect }
+import ./reasons { Reason }
 import ./ring { Chair, all_chairs }
 import ./scene { Scene }
+import ./workings { Anchor, Workings }
 
-pub view DiningRoom(mystery: Mystery, scene: Scene, is_dark: Bool, held: Prop?, is_solved: Bool) {
+pub view DiningRoom(mystery: Mystery, scene: Scene, is_dark: Bool, held: Prop?, is_solved: Bool, reason: Reason?) {
   <svg viewBox="-400 -400 800 800" role="img" aria-label="A round table with eight chairs">
     <Scenery/>
+    if reason is some(why) { <Anchor reason={why}/> }
     <clipPath id="miniature"><circle r="31"/></clipPath>
     for chair in all_chairs {
       owner = Suspect.all.first_where(suspect => mystery.old_chair(suspect) == chair)
@@ -41,6 +44,7 @@ pub view DiningRoom(mystery: Mystery, scene: Scene, is_dark: Bool, held: Prop?, 
     } else {
       <JewelCase has_necklace={false}/>
     }
+    if reason is some(why) { <Workings reason={why}/> }
     <Darkness scene={scene} is_dark={is_dark}/>
   </svg>
 }

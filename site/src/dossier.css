@@ -5,15 +5,7 @@ h2 { font-size: 1.4rem; font-weight: 700; }
 .tally { color: var(--gold); white-space: nowrap; }
 .brief > p { margin-top: 2px; color: var(--faded); font-style: italic; line-height: 1.35; }
 
-.captions {
-  display: flex;
-  justify-content: space-between;
-  margin-bottom: 4px;
-  color: var(--faded);
-  font: 11px var(--font-figures);
-  letter-spacing: 0.06em;
-  text-transform: uppercase;
-}
+.caption { margin-bottom: 4px; }
 
 ol { display: grid; gap: 3px; padding: 0; list-style: none; }
 
@@ -28,6 +20,7 @@ ol { display: grid; gap: 3px; padding: 0; list-style: none; }
   border-radius: 6px;
   background: var(--card);
 }
+.suspect[aria-current] { background: var(--accent); box-shadow: 0 0 0 1px var(--gold); }
 .face { flex: none; align-self: end; width: 38px; height: 43px; }
 .habit { flex: 1; line-height: 1.15; }
 .focus { flex: none; width: 34px; height: 34px; }

@@ -21,7 +21,7 @@ pub view Brief() {
 
 pub view Suspects() {
   <section aria-label="The suspects">
-    <div class="captions" aria-hidden="true">
+    <div class="caption" aria-hidden="true">
       <span>"They choose in this order"</span>
       <span>"Now → on the night"</span>
     </div>
@@ -34,10 +34,11 @@ pub view Suspects() {
 }
 
 view SuspectRow(suspect: Suspect, habit: Habit) {
-  live now = game.case.room().chair_of(suspect)
+  // A replay's chairs are followed as they change, but a blackout's stay hidden until it's over.
+  live now = if game.is_replaying { game.shown.place_of(suspect) } else { game.case.room().chair_of(suspect) }
   live then = game.case.mystery.old_chair(suspect)
 
-  <li class="suspect" style.border-color={color_of(suspect)}>
+  <li class="suspect" aria-current={if game.reason?.suspect == suspect { "step" }} style.border-color={color_of(suspect)}>
     <svg class="face" viewBox="-48 -66 96 108" aria-hidden="true">
       <Portrait suspect={suspect}/>
     </svg>

@@ -1,12 +1,13 @@
 // The state of play, and everything that the player can do to it.
 import ./inquiry { Inquiry, Round }
-import ./party { Prop, suspect_count }
+import ./party { Prop, Suspect, suspect_count }
+import ./reasons
 import ./ring { Chair }
 import ./room { Move }
 import ./scene
 import ./stories { stories }
 
-pub type Phase = lit | dark(round: Round, seated: Int)
+pub type Phase = lit | dark(round: Round, seated: Int) | replay(number: Int, round: Round, seated: Int)
 
 pub var case = Inquiry(stories[0])
 pub var phase = Phase.lit
@@ -20,11 +21,19 @@ pub var held: Prop? = none
 pub live setup = @case.room().setup
 pub live next_move = @plan else Move.sit(@setup.detective)
 pub live is_dark = @phase is :dark(_, _)
+pub live is_replaying = @phase is :replay(_, _, _)
 pub live can_plan = @phase == :lit and not @case.is_solved()
 
 pub live shown = match @phase {
   :lit => scene.planning(@case.room(), @plan)
-  :dark(round, seated) => scene.during(round, seated)
+  :dark(round, seated) | :replay(_, round, seated) => scene.during(round, seated)
+}
+
+// In a replay, this is why the latest suspect to sit down chose that chair.
+pub live reason = if @phase is :replay(_, round, seated) and seated > 0 {
+  some(reasons.explain(Suspect.all[seated - 1], @case.mystery.habits, round.before, round.move))
+} else {
+  none
 }
 
 // Puts down whatever is held in front of this chair, or else takes the chair.
@@ -73,6 +82,30 @@ pub action lights_out() {
 
   show(next)
 }
+
+// The plan is kept, so that a player can check a reason and then go on.
+pub fn start_replay(index: Int) {
+  round = @case.rounds.get(index) else return
+  if @is_dark { return }
+  @held = none
+  @phase = :replay(index + 1, round, 0)
+}
+
+// Going on from the last suspect ends the replay.
+pub fn step_replay(steps: Int) {
+  :replay(number, round, seated) = copy @phase else return
+  if seated + steps > suspect_count {
+    end_replay()
+  } else {
+    @phase = :replay(number, round, max(seated + steps, 0))
+  }
+}
+
+pub fn end_replay() {
+  if @is_replaying { @phase = :lit }
+}
+
+pub fn replay_latest() { start_replay(@case.rounds.size - 1) }
 
 pub fn undo() {
   moves = @case.moves()

@@ -31,3 +31,7 @@ pub fn Mystery.old_chair(self, suspect: Suspect) -> Chair { @old_seating[Int(sus
 pub fn Mystery.stars(self, blackouts: Int) -> Stars {
   if blackouts <= @par { 3 } else if blackouts <= @par + 2 { 2 } else { 1 }
 }
+
+pub fn Mystery.count_placed(self, room: Room) -> Int {
+  Suspect.all.count(suspect => room.chair_of(suspect) == @old_chair(suspect))
+}

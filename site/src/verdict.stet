@@ -26,6 +26,7 @@ pub view Verdict(thief: Suspect) {
       }
     </p>
     <div class="buttons">
+      <button on.click={game.replay_latest()}><Icon name={icons.eye}/> "Replay"</button>
       <button on.click={game.start_over()}><Icon name={icons.rotate_ccw}/> "Play again"</button>
     </div>
   </section>

@@ -1,0 +1,60 @@
+// A blackout played again with the lights on, one suspect at a time.
+import icons { Icon }
+import ./game
+import ./inquiry { Round }
+import ./narration
+import ./party { suspect_count }
+import ./words
+
+pub view Replay(number: Int, round: Round, seated: Int) {
+  <section class="desk" aria-label="Replay">
+    <p class="caption">
+      <span>"Blackout {number}, with the lights on"</span>
+      <span>"{seated} of {suspect_count} seated"</span>
+    </p>
+    <div class="account" role="status">
+      if game.reason is some(reason) {
+        <h3>{narration.headline(reason)}</h3>
+        <p>{narration.account(reason, round.after)}</p>
+      } else {
+        <h3>"Everyone stands"</h3>
+        <p>
+          "Your move was: {words.move_text(round.move, round.before.setup)}. "
+          "The suspects wait behind their chairs, and any chair but yours is free."
+        </p>
+      }
+    </div>
+    <div class="buttons">
+      <button disabled={seated == 0} on.click={game.step_replay(-1)}>
+        <Icon name={icons.chevron_left}/>
+        "Back"
+      </button>
+      <button class="primary" autofocus on.click={game.step_replay(1)}>
+        if seated == suspect_count { "Finish" } else { "Next" }
+      </button>
+      <button on.click={game.end_replay()}>"Close"</button>
+    </div>
+  </section>
+}
+
+// The moves so far, each of which can be replayed.
+pub view Notebook() {
+  <ol aria-label="Blackouts so far">
+    for index, round in game.case.rounds key index {
+      <li>
+        <span class="move">"{index + 1}. {words.move_text(round.move, round.before.setup)}"</span>
+        <span class="placed">
+          "{game.case.mystery.count_placed(round.after)} of {suspect_count} in place"
+        </span>
+        <button
+          class="ghost small"
+          aria-label="Replay blackout {index + 1}"
+          disabled={game.is_dark}
+          on.click={game.start_replay(index)}
+        >
+          <Icon name={icons.eye}/>
+        </button>
+      </li>
+    }
+  </ol>
+}

@@ -1,0 +1,85 @@
+import test_tabs { BrowserTab, css, open_tab }
+import ./helpers { drawn_chair, drawn_place, drawn_seating, lights_out, move_prop, prompt }
+
+with test_tabs
+
+fn after_taking_chair(chair: Int) -> BrowserTab {
+  tab = open_tab("/")
+  tab.click("Take chair {chair}")
+  lights_out(tab)
+  tab
+}
+
+test "a replay starts from the old chairs, tells each choice, and ends where the blackout did" {
+  tab = after_taking_chair(4)
+  tab.click("Replay")
+  expect drawn_seating(tab) == [7, 8, 4, 1, 3, 6] and tab.is_disabled("Back")
+  var headlines = List<Text>()
+  for _ in 0..6 {
+    tab.click("Next")
+    headlines.extend(tab.texts(css(".account h3")))
+  }
+
+  expect headlines == [
+    "The Duchess takes chair 8",
+    "The Bishop takes chair 7",
+    "The Colonel takes chair 6",
+    "The Professor keeps chair 1",
+    "The Actress takes chair 2",
+    "The Nephew takes chair 3",
+  ]
+  expect drawn_seating(tab) == [8, 7, 6, 1, 2, 3]
+  tab.click("Finish")
+  expect tab.texts(css(".tally")) == ["1 blackout · par 1"] and tab.is_enabled("Lights out")
+}
+
+test "each free chair is marked with its distance from what the habit is about" {
+  tab = after_taking_chair(7)
+  tab.click("Replay")
+  tab.click("Next")
+  expect tab.count(css(".clockwise")) == 0
+  expect tab.attribute(css(".anchor.away"), "transform") == "rotate(270)"
+
+  // The Bishop wants the sherry at 7, which is yours, and his own chair 8 ties with chair 6.
+  tab.click("Next")
+  expect tab.texts(css(".gap")) == ["2 away", "3 away", "3 away", "2 away", "1 away", "1 away"]
+  expect tab.attribute(css(".gap.chosen"), "data-chair") == "8"
+  expect tab.attribute(css(".gap.tied"), "data-chair") == "6"
+  expect tab.count(css(".clockwise")) == 0
+}
+
+test "an arrow goes clockwise from the suspect's own chair to the one that wins a tie" {
+  // The Colonel, from chair 4, can't have chair 6. Chair 5 comes before chair 7.
+  tab = open_tab("/")
+  move_prop(tab, "sherry", 1)
+  lights_out(tab)
+  tab.click("Replay")
+  for _ in 0..3 { tab.click("Next") }
+  expect tab.texts(css(".account h3")) == ["The Colonel takes chair 5"]
+  expect tab.attribute(css(".shaft"), "d") == "M160 160 A226 226 0 0 1 0 226"
+}
+
+test "the notebook lists each move, and replays an earlier one without changing the case" {
+  tab = after_taking_chair(4)
+  move_prop(tab, "cat", 5)
+  lights_out(tab)
+  lights_out(tab)
+  expect tab.texts(css(".move"))
+    == ["1. Take chair 4", "2. Move the cat to chair 5", "3. Stay in chair 4"]
+  expect tab.texts(css(".placed"))[..2] == ["4 of 6 in place", "3 of 6 in place"]
+
+  tab.click("Take chair 2")
+  tab.click("Replay blackout 1")
+  expect drawn_place(tab, "cat") == 8 and drawn_chair(tab, "detective") == 4
+  expect tab.is_disabled("Take chair 1")
+  tab.click("Close")
+  expect drawn_place(tab, "cat") == 5 and prompt(tab) == "Your plan: Take chair 2."
+}
+
+test "the winning blackout can be replayed, and then the verdict comes back" {
+  tab = after_taking_chair(1)
+  tab.click("Replay")
+  expect tab.count(css(".spotlight")) == 0
+  tab.click("Close")
+  expect tab.count(css(".spotlight")) == 1 and tab.is_visible("It was the Nephew!")
+}
