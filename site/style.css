@@ -47,3 +47,6 @@
   letter-spacing: 0.06em;
   text-transform: uppercase;
 }
+
+dialog > header { display: flex; align-items: center; justify-content: space-between; margin-bottom: 10px; }
+dialog > header h2 { margin: 0; color: var(--gold); font-size: 1.5rem; font-weight: 700; }

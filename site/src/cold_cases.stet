@@ -23,40 +23,45 @@ table confession(thief: Suspect) -> Str {
   :nephew    => "I say, is that where it went? In my pocket? How frightfully odd."
 }
 
+pub fn title(number: Int) -> Text {
+  "The {events[number.floor_mod(events.size)]} at {houses[number.floor_mod(houses.size)]}"
+}
+
+pub fn par(number: Int) -> Int { pars[number.floor_mod(pars.size)] }
+
 pub fn cold_case(number: Int) -> Mystery {
   var rng = random.new(number)
-  par = pars[number.floor_mod(pars.size)]
 
   // Now and then the habits leave nothing worth asking for, and another party is invited.
   loop {
     habits = random_habits(edit rng)
     start = random_room(edit rng)
-    choices = goals(habits, start, par)
+    choices = goals(habits, start, par(number))
     if choices.is_empty() { continue }
     old_seating = choices[rng.below(choices.size)]
     thief = Suspect.all[rng.below(suspect_count)]
     return Mystery {
-      title: "The {events[number.floor_mod(events.size)]} at {houses[number.floor_mod(houses.size)]}",
+      title: title(number),
       brief: "A cold case, from the back of the drawer. The same six guests have picked up new habits.",
       habits,
       start,
       old_seating,
-      par,
+      par: par(number),
       thief,
       confession: confession(thief),
     }
   }
 }
 
-// The seatings that take exactly `par` blackouts to reach, and have nobody where they start.
-fn goals(habits: Habits, start: Room, par: Int) -> List<Seating> {
+// The seatings that take exactly this many blackouts to reach, and have nobody where they start.
+fn goals(habits: Habits, start: Room, blackouts: Int) -> List<Seating> {
   var seen = Set<Seating>(), found = List<Seating>()
-  for route in search.explore(habits, start, par) {
+  for route in search.explore(habits, start, blackouts) {
     seating = route.room.seating
     if seen.has(seating) { continue }
     seen.add(seating)
     have_all_moved = every rank in 0..suspect_count { seating[rank] != start.seating[rank] }
-    if route.moves.size == par and have_all_moved { found.push(seating) }
+    if route.moves.size == blackouts and have_all_moved { found.push(seating) }
   }
 
   found

@@ -15,7 +15,10 @@ pub view Desk() {
         <Icon name={icons.lightbulb_off}/>
         "Lights out"
       </button>
-      <button disabled={game.is_dark or game.case.rounds.is_empty()} on.click={game.replay_latest()}>
+      <button
+        disabled={game.is_dark or game.case.rounds.is_empty()}
+        on.click={game.replay_latest()}
+      >
         <Icon name={icons.eye}/>
         "Replay"
       </button>

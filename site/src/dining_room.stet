@@ -10,7 +10,14 @@ import ./ring { Chair, all_chairs }
 import ./scene { Scene }
 import ./workings { Anchor, Workings }
 
-pub view DiningRoom(mystery: Mystery, scene: Scene, is_dark: Bool, held: Prop?, is_solved: Bool, reason: Reason?) {
+pub view DiningRoom(
+  mystery: Mystery,
+  scene: Scene,
+  is_dark: Bool,
+  held: Prop?,
+  is_solved: Bool,
+  reason: Reason?,
+) {
   <svg viewBox="-400 -400 800 800" role="img" aria-label="A round table with eight chairs">
     <Scenery/>
     if reason is some(why) { <Anchor reason={why}/> }

@@ -12,7 +12,7 @@ pub view Brief() {
 
   <section class="brief">
     <div class="heading">
-      <h2>{@mystery.title}</h2>
+      <h2>"{game.number}. {@mystery.title}"</h2>
       <p class="tally">"{words.blackouts(game.case.rounds.size)} · par {@mystery.par}"</p>
     </div>
     <p>{@mystery.brief}</p>
@@ -35,10 +35,19 @@ pub view Suspects() {
 
 view SuspectRow(suspect: Suspect, habit: Habit) {
   // A replay's chairs are followed as they change, but a blackout's stay hidden until it's over.
-  live now = if game.is_replaying { game.shown.place_of(suspect) } else { game.case.room().chair_of(suspect) }
+  live now = if game.is_replaying {
+    game.shown.place_of(suspect)
+  } else {
+    game.case.room().chair_of(suspect)
+  }
+
   live then = game.case.mystery.old_chair(suspect)
 
-  <li class="suspect" aria-current={if game.reason?.suspect == suspect { "step" }} style.border-color={color_of(suspect)}>
+  <li
+    class="suspect"
+    aria-current={if game.reason?.suspect == suspect { "step" }}
+    style.border-color={color_of(suspect)}
+  >
     <svg class="face" viewBox="-48 -66 96 108" aria-hidden="true">
       <Portrait suspect={suspect}/>
     </svg>

@@ -1,15 +1,23 @@
 // The state of play, and everything that the player can do to it.
+import router
 import ./inquiry { Inquiry, Round }
 import ./party { Prop, Suspect, suspect_count }
+import ./progress { CaseNumber }
 import ./reasons
 import ./ring { Chair }
 import ./room { Move }
+import ./saved
 import ./scene
-import ./stories { stories }
 
-pub type Phase = lit | dark(round: Round, seated: Int) | replay(number: Int, round: Round, seated: Int)
+pub type Phase =
+  | lit
+  | dark(round: Round, seated: Int)
+  | replay(number: Int, round: Round, seated: Int)
 
-pub var case = Inquiry(stories[0])
+live number_in_address = progress.parse_number(router.query("case") else "")
+
+pub var number: CaseNumber = @number_in_address else saved.so_far.latest
+pub var case = saved.so_far.resume(@number)
 pub var phase = Phase.lit
 
 // The move that will be made when the lights go out. With none, the detective stays put.
@@ -34,6 +42,19 @@ pub live reason = if @phase is :replay(_, round, seated) and seated > 0 {
   some(reasons.explain(Suspect.all[seated - 1], @case.mystery.habits, round.before, round.move))
 } else {
   none
+}
+
+// The address says which case is open, so that links and the Back button work. Without a number
+// that makes sense, it's given the number of the case that's showing.
+task follow_address {
+  restart on @number_in_address
+
+  wanted = @number_in_address else return router.replace("?case={@number}")
+  saved.note_opened(wanted)
+  if wanted == @number { return }
+  lights_out.stop()
+  @number = wanted
+  show(saved.so_far.resume(wanted))
 }
 
 // Puts down whatever is held in front of this chair, or else takes the chair.
@@ -80,7 +101,7 @@ pub action lights_out() {
     await sleep(if seated == 0 or seated == suspect_count { 650ms } else { 380ms })
   }
 
-  show(next)
+  advance_to(next)
 }
 
 // The plan is kept, so that a player can check a reason and then go on.
@@ -93,11 +114,11 @@ pub fn start_replay(index: Int) {
 
 // Going on from the last suspect ends the replay.
 pub fn step_replay(steps: Int) {
-  :replay(number, round, seated) = copy @phase else return
+  :replay(which, round, seated) = copy @phase else return
   if seated + steps > suspect_count {
     end_replay()
   } else {
-    @phase = :replay(number, round, max(seated + steps, 0))
+    @phase = :replay(which, round, max(seated + steps, 0))
   }
 }
 
@@ -110,11 +131,16 @@ pub fn replay_latest() { start_replay(@case.rounds.size - 1) }
 pub fn undo() {
   moves = @case.moves()
   if @is_dark or moves.is_empty() { return }
-  show(Inquiry.resume(@case.mystery, moves[..moves.size - 1]))
+  advance_to(Inquiry.resume(@case.mystery, moves[..moves.size - 1]))
 }
 
 pub fn start_over() {
-  if not @is_dark { show(Inquiry(@case.mystery)) }
+  if not @is_dark { advance_to(Inquiry(@case.mystery)) }
+}
+
+fn advance_to(take next: Inquiry) {
+  saved.record(@number, next)
+  show(next)
 }
 
 fn show(take next: Inquiry) {

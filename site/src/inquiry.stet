@@ -1,6 +1,6 @@
 // A case that's being played, with every blackout so far.
 import ./blackout { blackout }
-import ./mystery { Mystery }
+import ./mystery { Mystery, Stars }
 import ./party { Suspect }
 import ./room { Move, Room }
 
@@ -32,6 +32,10 @@ pub fn Inquiry.room(self) -> Room { @rounds.last()?.after else @mystery.start }
 pub fn Inquiry.moves(self) -> List<Move> { @rounds.map(round => round.move) }
 
 pub fn Inquiry.is_solved(self) -> Bool { @room().seating == @mystery.old_seating }
+
+pub fn Inquiry.stars(self) -> Stars {
+  if @is_solved() { @mystery.stars(@rounds.size) } else { 0 }
+}
 
 // Returns false, and changes nothing, if the move isn't legal or the case is already solved.
 pub fn Inquiry.play(edit self, move: Move) -> Bool {

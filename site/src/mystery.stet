@@ -8,7 +8,8 @@ pub const longest_par = 4
 
 pub const most_stars = 3
 
-pub type Stars = Int where 1 <= it <= most_stars
+// A case that has never been solved has no stars.
+pub type Stars = Int where 0 <= it <= most_stars
 
 pub data Mystery {
   title: Text,

@@ -1,4 +1,5 @@
 // The dining room between blackouts, and the detective's one move.
+import json { Json }
 import ./party { Prop, Suspect, prop_count, suspect_count }
 import ./ring { Chair, all_chairs }
 
@@ -22,6 +23,7 @@ pub fn all_differ(chairs: [Chair]) -> Bool {
 
 // To stay put, the detective sits in the same chair again.
 pub type Move = sit(chair: Chair) | place(prop: Prop, chair: Chair)
+Move is Json
 
 pub fn Setup.place_of(self, prop: Prop) -> Chair { @props[Int(prop)] }
 

@@ -1,8 +1,10 @@
 // The end of a case: who did it, and how well the player did.
 import icons { Icon }
+import router
 import ./game
 import ./mystery { Stars, most_stars }
 import ./party { Suspect }
+import ./progress
 import ./words
 
 pub view Verdict(thief: Suspect) {
@@ -18,7 +20,7 @@ pub view Verdict(thief: Suspect) {
       <blockquote>"“{@mystery.confession}”"</blockquote>
     </div>
     <p class="score">
-      <StarRow stars={@mystery.stars(@count)}/>
+      <StarRow stars={game.case.stars()}/>
       if @count == @mystery.par {
         "Solved in {words.blackouts(@count)}. Nobody could do it in fewer."
       } else {
@@ -26,6 +28,9 @@ pub view Verdict(thief: Suspect) {
       }
     </p>
     <div class="buttons">
+      <button class="primary" on.click={router.push("?case={progress.number_after(game.number)}")}>
+        "Next case"
+      </button>
       <button on.click={game.replay_latest()}><Icon name={icons.eye}/> "Replay"</button>
       <button on.click={game.start_over()}><Icon name={icons.rotate_ccw}/> "Play again"</button>
     </div>

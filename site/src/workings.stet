@@ -44,6 +44,9 @@ view ClockwiseArrow(from: Chair, to: Chair) {
       class="shaft"
       d="M{@start.x} {@start.y} A{rim_radius} {rim_radius} 0 {@long_way} 1 {@end.x} {@end.y}"
     />
-    <path transform="rotate({layout.degrees(to)}) translate(0 {-rim_radius})" d="M10 0 L-14 -13 V13Z"/>
+    <path
+      transform="rotate({layout.degrees(to)}) translate(0 {-rim_radius})"
+      d="M10 0 L-14 -13 V13Z"
+    />
   </g>
 }

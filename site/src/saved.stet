@@ -1,0 +1,14 @@
+// What the browser keeps between visits.
+import storage
+import ./inquiry { Inquiry }
+import ./progress { CaseNumber, Progress }
+
+live slot = storage.slot("musical-chairs", Progress {})
+
+pub live so_far = @slot.value
+
+pub fn note_opened(number: CaseNumber) { @slot.change(it => it.latest = number) }
+
+pub fn record(number: CaseNumber, inquiry: Inquiry) {
+  @slot.change(it => it.record(number, inquiry.moves(), inquiry.stars()))
+}
