@@ -5,27 +5,31 @@ import ./words
 
 pub view Desk() {
   <section class="desk" aria-label="Your move">
-    <p role="status">{prompt()}</p>
-    <div class="buttons">
-      <button
-        class="primary"
-        disabled={not game.can_plan or game.held is not none}
-        on.click={game.lights_out()}
-      >
-        <Icon name={icons.lightbulb_off}/>
-        "Lights out"
-      </button>
-      <button
-        disabled={game.is_dark or game.case.rounds.is_empty()}
-        on.click={game.replay_latest()}
-      >
+    <p class="prompt" role="status">{prompt()}</p>
+    <button class="primary" disabled={not game.can_start_blackout} on.click={game.lights_out()}>
+      <Icon name={icons.lightbulb_off}/>
+      "Lights out"
+    </button>
+    <div class="tools">
+      <button id="replay" disabled={not game.can_look_back} on.click={game.replay_latest()}>
         <Icon name={icons.eye}/>
         "Replay"
       </button>
-      <button disabled={game.is_dark or game.case.rounds.is_empty()} on.click={game.undo()}>
+      <button disabled={not game.can_look_back} on.click={game.undo()}>
         <Icon name={icons.undo_2}/>
         "Undo"
       </button>
+      <button disabled={not game.can_look_back} on.click={game.start_over()}>
+        <Icon name={icons.rotate_ccw}/>
+        "Start over"
+      </button>
+      <button disabled={not game.can_plan} on.click={game.ask_for_hint()}>
+        <Icon name={icons.search}/>
+        if game.hint?.move is none { "Hint" } else { "Show me" }
+      </button>
+    </div>
+    <div class="advice" aria-live="polite">
+      if game.hint is some(hint) { <p class="hint">{hint.text}</p> }
     </div>
   </section>
 }
@@ -34,5 +38,7 @@ fn prompt() -> Text {
   if game.is_dark { return "Chairs scrape in the dark…" }
   if game.held is some(prop) { return "Choose an empty place for the {prop.name}." }
   if game.plan is some(move) { return "Your plan: {words.move_text(move, game.setup)}." }
-  "Take any chair, or move one object. Or just stay where you are."
+  latest = game.case.rounds.last() else return "Take any chair, or move one object on the table."
+  placed = game.case.mystery.count_placed(latest.after)
+  "{placed} of 6 in place. Take a chair, move an object or stay put."
 }

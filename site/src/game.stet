@@ -1,5 +1,6 @@
 // The state of play, and everything that the player can do to it.
 import router
+import ./hints { Hint }
 import ./inquiry { Inquiry, Round }
 import ./party { Prop, Suspect, suspect_count }
 import ./progress { CaseNumber }
@@ -26,11 +27,15 @@ pub var plan: Move? = none
 // An object that has been picked up, and has yet to be put down.
 pub var held: Prop? = none
 
+pub var hint: Hint? = none
+
 pub live setup = @case.room().setup
 pub live next_move = @plan else Move.sit(@setup.detective)
 pub live is_dark = @phase is :dark(_, _)
 pub live is_replaying = @phase is :replay(_, _, _)
 pub live can_plan = @phase == :lit and not @case.is_solved()
+pub live can_start_blackout = @can_plan and @held is none
+pub live can_look_back = not @is_dark and not @case.rounds.is_empty()
 
 pub live shown = match @phase {
   :lit => scene.planning(@case.room(), @plan)
@@ -88,11 +93,22 @@ fn put_down(prop: Prop, chair: Chair) {
   @held = none
 }
 
+// The first request gets a nudge, and the second has the move planned.
+pub fn ask_for_hint() {
+  if not @can_plan { return }
+  if @hint?.move is some(move) {
+    @plan = move
+    @held = none
+  } else {
+    @hint = hints.hint_for(@case)
+  }
+}
+
 // The case only changes when the lights come back, so nothing on the page gives the result away.
 pub action lights_out() {
   skip if running
 
-  if not @can_plan or @held is not none { return }
+  if not @can_start_blackout { return }
   var next = copy @case
   if not next.play(@next_move) { return }
   round = next.rounds[next.rounds.size - 1]
@@ -129,13 +145,13 @@ pub fn end_replay() {
 pub fn replay_latest() { start_replay(@case.rounds.size - 1) }
 
 pub fn undo() {
+  if not @can_look_back { return }
   moves = @case.moves()
-  if @is_dark or moves.is_empty() { return }
   advance_to(Inquiry.resume(@case.mystery, moves[..moves.size - 1]))
 }
 
 pub fn start_over() {
-  if not @is_dark { advance_to(Inquiry(@case.mystery)) }
+  if @can_look_back { advance_to(Inquiry(@case.mystery)) }
 }
 
 fn advance_to(take next: Inquiry) {
@@ -148,4 +164,5 @@ fn show(take next: Inquiry) {
   @phase = :lit
   @plan = none
   @held = none
+  @hint = none
 }
