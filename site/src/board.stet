@@ -5,8 +5,51 @@ import ./game
 import ./party { Prop }
 import ./ring { Chair, all_chairs }
 
+// A press that strays by fewer pixels than this is still a click.
+const drag_threshold = 10.0
+
+// A press on an object, which becomes a drag if the pointer moves far enough.
+data Press { prop: Prop, pointer: Int, x: F64, y: F64 }
+
+var press: Press? = none
+
+// This stays true after a drag ends, since the browser then sends a click that has to be ignored.
+var has_dragged = false
+
+fn begin_press(prop: Prop, event: PointerEvent) {
+  if event.button != 0 { return }
+  @press = Press { prop, pointer: event.id, x: event.client_x, y: event.client_y }
+  @has_dragged = false
+}
+
+// A dragged object hops from place to place, following the pointer round the table.
+fn follow_pointer(event: PointerEvent) {
+  start = copy @press else return
+  if event.id != start.pointer { return }
+  if not @has_dragged {
+    strayed = (event.client_x - start.x).abs() + (event.client_y - start.y).abs()
+    if strayed < drag_threshold { return }
+    @has_dragged = true
+    game.pick_up(start.prop)
+  }
+
+  at = layout.from_fractions(event.x / event.width, event.y / event.height)
+  if layout.chair_toward(at) is some(chair) { game.carry_to(chair) }
+}
+
+fn end_press() {
+  if @press is not none and @has_dragged { game.let_go() }
+  @press = none
+}
+
+fn click_prop(prop: Prop, event: PointerEvent) {
+  is_from_keyboard = event.click_count == 0
+  if @has_dragged and not is_from_keyboard { return }
+  if game.held == prop { game.let_go() } else { game.pick_up(prop) }
+}
+
 pub view Board() {
-  <div class="board">
+  <div class="board" on.pointermove={follow_pointer(event)}>
     <DiningRoom
       mystery={game.case.mystery}
       scene={game.shown}
@@ -48,6 +91,10 @@ view PropButton(prop: Prop) {
     aria-label="The {prop.name}, at chair {@chair + 1}"
     aria-pressed={game.held == prop}
     disabled={not game.can_plan}
-    on.click={if game.held == prop { game.let_go() } else { game.pick_up(prop) }}
+    on.click={click_prop(prop, event)}
+    on.pointerdown={begin_press(prop, event)}
+    on.pointermove={}
+    on.pointerup={end_press()}
+    on.pointercancel={end_press()}
   ></button>
 }

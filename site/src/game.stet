@@ -66,7 +66,8 @@ task follow_address {
 pub fn choose_chair(chair: Chair) {
   if not @can_plan { return }
   if @held is some(prop) {
-    put_down(prop, chair)
+    carry_to(chair)
+    if has_room_for(prop, chair) { let_go() }
   } else {
     @plan = if chair == @setup.detective { none } else { Move.sit(chair) }
   }
@@ -87,10 +88,11 @@ pub fn has_room_for(prop: Prop, chair: Chair) -> Bool {
   @setup.allows(:place(prop, chair)) or @setup.place_of(prop) == chair
 }
 
-fn put_down(prop: Prop, chair: Chair) {
+// Moves whatever is held to this chair's place, if there's room, and keeps hold of it.
+pub fn carry_to(chair: Chair) {
+  prop = @held else return
   if not has_room_for(prop, chair) { return }
   @plan = if @setup.place_of(prop) == chair { none } else { Move.place(prop, chair) }
-  @held = none
 }
 
 // The first request gets a nudge, and the second has the move planned.

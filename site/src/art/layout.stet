@@ -20,6 +20,18 @@ pub fn point(chair: Chair, radius: Int) -> Point {
 // How far across the picture a coordinate is.
 pub fn percent(coordinate: F64) -> F64 { 50.0 + coordinate / 8.0 }
 
+// The point that is these fractions of the way across the picture, and down it.
+pub fn from_fractions(across: F64, down: F64) -> Point {
+  Point { x: (across - 0.5) * 800.0, y: (down - 0.5) * 800.0 }
+}
+
+// The chair in whose direction a point lies, or none if it's too near the center to tell.
+pub fn chair_toward(at: Point) -> Chair? {
+  if at.x * at.x + at.y * at.y < 40.0 * 40.0 { return none }
+  places = try (at.x.atan2(-at.y) / tau * F64(chair_count)).round().to_int()
+  places.floor_mod(chair_count)
+}
+
 pub fn translate(chair: Chair, radius: Int) -> Text {
   at = point(chair, radius)
   "translate({at.x} {at.y})"
@@ -33,4 +45,9 @@ pub fn wind_to(from: Int, chair: Chair) -> Int {
 }
 
 expect point(2, 100) == Point { x: 100.0, y: 0.0 }
+expect every chair in 0..chair_count { chair_toward(point(chair, prop_radius)) == chair }
+
+expect chair_toward(Point { x: -20.0, y: -300.0 }) == 0
+  and chair_toward(Point { x: 5.0, y: 5.0 }) is none
+
 expect wind_to(7, 0) == 8 and wind_to(8, 6) == 6 and wind_to(0, 7) == -1 and wind_to(1, 5) == 5
