@@ -6,7 +6,9 @@
 }
 
 header { display: flex; align-items: center; gap: 8px; min-height: 64px; }
-h1 { flex: 1; margin: 0; color: var(--gold); font-size: 1.55rem; font-weight: 700; line-height: 1.1; }
+h1 { margin: 0; color: var(--gold); font-size: 1.55rem; font-weight: 700; line-height: 1.1; }
+.tagline { flex: 1; margin: 4px 0 0 12px; color: var(--faded); font-style: italic; }
+header button { flex: none; color: inherit; }
 h1 i { color: var(--faded); font-weight: 400; }
 
 main {
@@ -23,6 +25,11 @@ main {
 .suspects { grid-area: suspects; }
 .notes { grid-area: notes; }
 .moves { grid-area: moves; }
+
+@media (max-width: 1150px) {
+  h1 { flex: 1; }
+  .tagline { display: none; }
+}
 
 @media (max-width: 900px) {
   .page { max-width: 620px; padding: 0 10px 24px; }

@@ -5,6 +5,8 @@ import ./casebook { Casebook }
 import ./desk { Desk }
 import ./dossier { Brief, Suspects }
 import ./game
+import ./help { Help, Reminder }
+import ./keys
 import ./replay { Notebook, Replay }
 import ./verdict { Verdict }
 
@@ -12,13 +14,19 @@ const config = site.Config { base: "./" }
 
 view Page() {
   var shows_casebook = false
+  var shows_help = false
 
-  <div class="dark page">
+  <div class="dark page" on.keydown={keys.press(event)}>
     <header>
       <h1>"Musical Chairs " <i>"for"</i> " Suspects"</h1>
+      <p class="tagline">"Seat them as they sat that night, and find the thief."</p>
       <button class="ghost" aria-label="Casebook" on.click={@shows_casebook = true}>
         <Icon name={icons.book_open}/>
         <span class="wide-only">"Casebook"</span>
+      </button>
+      <button class="ghost" aria-label="How to play" on.click={@shows_help = true}>
+        <Icon name={icons.circle_help}/>
+        <span class="wide-only">"How to play"</span>
       </button>
     </header>
     <main>
@@ -34,8 +42,9 @@ view Page() {
           <Desk/>
         }
       </div>
-      <div class="notes"><Notebook/></div>
+      <div class="notes">if game.case.rounds.is_empty() { <Reminder/> } else { <Notebook/> }</div>
     </main>
+    if @shows_help { <Help on.close={@shows_help = false}/> }
     if @shows_casebook { <Casebook on.close={@shows_casebook = false}/> }
   </div>
 }

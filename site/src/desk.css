@@ -4,7 +4,7 @@
 .tools button { flex: 1 1 auto; gap: 5px; min-height: 40px; padding: 0 6px; font-size: 0.92rem; white-space: nowrap; }
 
 /* An empty row would still have a gap above it. */
-.advice:not(:has(p)) { margin-top: -10px; }
+.advice:not(:has(p)) { position: absolute; }
 .hint { color: var(--gold); font-style: italic; }
 
 @media (max-width: 420px) {

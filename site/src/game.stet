@@ -141,7 +141,20 @@ pub fn step_replay(steps: Int) {
 }
 
 pub fn end_replay() {
-  if @is_replaying { @phase = :lit }
+  if not @is_replaying { return }
+  @phase = :lit
+  Window.focus("replay")
+}
+
+// Backs out of the latest thing that was begun.
+pub fn cancel() {
+  if @is_replaying {
+    end_replay()
+  } else if @held is not none {
+    let_go()
+  } else if @can_plan {
+    @plan = none
+  }
 }
 
 pub fn replay_latest() { start_replay(@case.rounds.size - 1) }

@@ -31,7 +31,7 @@ pub view Verdict(thief: Suspect) {
       <button class="primary" on.click={router.push("?case={progress.number_after(game.number)}")}>
         "Next case"
       </button>
-      <button on.click={game.replay_latest()}><Icon name={icons.eye}/> "Replay"</button>
+      <button id="replay" on.click={game.replay_latest()}><Icon name={icons.eye}/> "Replay"</button>
       <button on.click={game.start_over()}><Icon name={icons.rotate_ccw}/> "Play again"</button>
     </div>
   </section>

@@ -1,0 +1,41 @@
+// Playing by keyboard.
+import widgets/shortcuts { Command, Listener }
+import ./game
+import ./party { Prop }
+import ./ring { Chair, all_chairs }
+
+pub type Order = chair(Chair) | prop(Prop) | lights_out | replay | step(Int) | cancel | undo | hint
+
+pub const commands: List<Command<Order>> = [
+  Command { id: :prop(:sherry), label: "Pick up the sherry", keys: "s" },
+  Command { id: :prop(:cat), label: "Pick up the cat", keys: "c" },
+  Command { id: :prop(:trifle), label: "Pick up the trifle", keys: "t" },
+  Command { id: :lights_out, label: "Lights out", keys: "l" },
+  Command { id: :undo, label: "Undo", keys: "u" },
+  Command { id: :hint, label: "Hint", keys: "h" },
+  Command { id: :replay, label: "Replay", keys: "r" },
+  Command { id: :step(1), label: "Next in a replay", keys: "right" },
+  Command { id: :step(-1), label: "Back in a replay", keys: "left" },
+  Command { id: :cancel, label: "Never mind", keys: "escape" },
+]
+
+// These are kept apart because the help covers all eight in one sentence.
+const chair_commands: List<Command<Order>> = all_chairs.map(chair => {
+  Command { id: Order.chair(chair), label: "Chair {chair + 1}", keys: "{chair + 1}" }
+})
+
+var listener = Listener()
+
+pub fn press(event: KeyEvent) {
+  order = @listener.press(event, commands + chair_commands) else return
+  match order {
+    :chair(chair) => game.choose_chair(chair)
+    :prop(prop) => game.pick_up(prop)
+    :lights_out => game.lights_out()
+    :replay => game.replay_latest()
+    :step(steps) => game.step_replay(steps)
+    :cancel => game.cancel()
+    :undo => game.undo()
+    :hint => game.ask_for_hint()
+  }
+}

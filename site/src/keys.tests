@@ -1,0 +1,54 @@
+import test_tabs { css, open_tab, role, wait }
+import ./helpers { prompt }
+
+with test_tabs
+
+test "a case can be solved by keys alone" {
+  tab = open_tab("/?case=3")
+  for key in ["1", "l"] { tab.press(key) }
+  wait(4s)
+  for key in ["c", "3", "l"] { tab.press(key) }
+  wait(4s)
+  expect tab.is_visible("It was the Professor!")
+  tab.press("u")
+  expect prompt(tab).starts_with("3 of 6 in place.")
+}
+
+test "keys do nothing in the dark" {
+  tab = open_tab("/")
+  for key in ["4", "l", "1", "c", "l", "u", "r", "h", "escape"] { tab.press(key) }
+  wait(8s)
+  expect tab.texts(css(".move")) == ["1. Take chair 4"]
+  expect prompt(tab).starts_with("4 of 6 in place.") and tab.count(css(".hint")) == 0
+}
+
+test "an object stays in the hand if its place is taken, and Escape backs out a step at a time" {
+  tab = open_tab("/")
+  for key in ["c", "4", "c", "7", "l"] { tab.press(key) }
+  expect prompt(tab) == "Choose an empty place for the cat."
+  tab.press("escape")
+  expect prompt(tab) == "Your plan: Move the cat to chair 4."
+  tab.press("escape")
+  expect prompt(tab).starts_with("Take any chair")
+}
+
+test "the arrows step through a replay, and the focus comes back afterward" {
+  tab = open_tab("/")
+  tab.press("r")
+  expect tab.count(css(".account")) == 0
+  tab.press("l")
+  wait(4s)
+  for key in ["r", "left", "right", "right", "left"] { tab.press(key) }
+  expect tab.texts(css(".account h3")) == ["The Duchess takes chair 6"]
+  expect tab.texts(css("[aria-current=step] b")) == ["The Duchess"]
+  tab.press("escape")
+  expect tab.is_focused("Replay")
+}
+
+test "keys don't reach the game while the help is open" {
+  tab = open_tab("/")
+  tab.click("How to play")
+  expect tab.has_text(role(:dialog), "Pick up the sherry")
+  for key in ["4", "escape"] { tab.press(key) }
+  expect not tab.is_visible(role(:dialog)) and prompt(tab).starts_with("Take any chair")
+}
