@@ -13,7 +13,10 @@
   --font-size: 17px;
 }
 
-:root, .dark {
+/* The game is set at night, so the page is dark whatever the device prefers. */
+html, body { background: #101b1a; }
+
+.dark {
   --background: #101b1a;
   --foreground: #f6ecd4;
   --card: #182826;

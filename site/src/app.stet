@@ -42,7 +42,9 @@ view Page() {
           <Desk/>
         }
       </div>
-      <div class="notes">if game.case.rounds.is_empty() { <Reminder/> } else { <Notebook/> }</div>
+      <div class="notes">
+        if game.case.rounds.is_empty() { <Reminder/> } else { <Notebook/> }
+      </div>
     </main>
     if @shows_help { <Help on.close={@shows_help = false}/> }
     if @shows_casebook { <Casebook on.close={@shows_casebook = false}/> }

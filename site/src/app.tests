@@ -12,3 +12,13 @@ test "the picture shows where everyone is, and the plates show where they belong
   plates = suspects.flat_map(name => tab.texts(css(".plate[data-owner={name}] .chair-number")))
   expect plates == ["5", "7", "6", "8", "2", "3"]
 }
+
+test "each suspect is thinking of what their habit is about, struck through if they avoid it" {
+  tab = open_tab("/?case=5")
+  thoughts = suspects.map(name => {
+    about = tab.attribute(css("[data-person={name}] [data-about]"), "data-about") else "nothing"
+    if tab.count(css("[data-person={name}] .ban")) == 1 { "no {about}" } else { about }
+  })
+
+  expect thoughts == ["no colonel", "trifle", "sherry", "cat", "you", "actress"]
+}

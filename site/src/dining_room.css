@@ -3,6 +3,8 @@ text { text-anchor: middle; dominant-baseline: central; font-weight: 700; }
 
 .glide { transition: transform 0.55s ease-in-out; }
 .figure { transition: transform 0.3s; }
+.thought { opacity: 0; transition: opacity 0.3s; }
+.planning [data-person]:not(.standing) .thought { opacity: 1; }
 .standing .figure { transform: scale(0.8); }
 
 .name-tag rect { fill: #17100c; stroke: #b08d45; }

@@ -1,10 +1,11 @@
 // The picture of the table and the people round it.
+import ./art/badges { HabitBadge }
 import ./art/layout
 import ./art/objects { JewelCase, PropPicture }
 import ./art/portraits { Detective, Eyes, Portrait, color_of }
 import ./art/scenery { Scenery }
 import ./mystery { Mystery }
-import ./party { Prop, Suspect }
+import ./party { Habit, Prop, Suspect }
 import ./reasons { Reason }
 import ./ring { Chair, all_chairs }
 import ./scene { Scene }
@@ -18,7 +19,7 @@ pub view DiningRoom(
   is_solved: Bool,
   reason: Reason?,
 ) {
-  <svg viewBox="-400 -400 800 800" role="img" aria-label="A round table with eight chairs">
+  <svg viewBox="-400 -400 800 800" class.planning={not is_dark and not is_solved and reason is none} role="img" aria-label="A round table with eight chairs">
     <Scenery/>
     if reason is some(why) { <Anchor reason={why}/> }
     <clipPath id="miniature"><circle r="31"/></clipPath>
@@ -40,6 +41,7 @@ pub view DiningRoom(
       >
         <Portrait suspect={suspect}/>
         <NameTag name={suspect.title}/>
+        <Thought habit={mystery.habits[Int(suspect)]} chair={scene.place_of(suspect)}/>
       </Person>
     }
     <Person chair={scene.setup.detective} is_standing={false} data-person="detective">
@@ -122,6 +124,17 @@ view Plate(chair: Chair, owner: Suspect?, is_right: Bool) {
 // Badges go to the diner's left and right, where no name or object can cover them.
 fn beside_plate(chair: Chair, offset: Int) -> Text {
   "rotate({layout.degrees(chair)}) translate({offset} -6) rotate({-layout.degrees(chair)})"
+}
+
+// The bubble goes on the side that's away from the table, so that it isn't taken for an object.
+view Thought(habit: Habit, chair: Chair) {
+  live side = if 1 <= chair <= 4 { 1 } else { -1 }
+
+  <g class="thought">
+    <circle cx={31 * @side} cy="-13" r="2.5" fill="#f6ecd4"/>
+    <circle cx={39 * @side} cy="-18" r="4.5" fill="#f6ecd4"/>
+    <g transform="translate({66 * @side} -33) scale(0.6)"><HabitBadge habit={habit}/></g>
+  </g>
 }
 
 view NameTag(name: Str) {

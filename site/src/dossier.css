@@ -24,7 +24,6 @@ ol { display: grid; gap: 3px; padding: 0; list-style: none; }
 .face { flex: none; align-self: end; width: 38px; height: 43px; }
 .habit { flex: 1; line-height: 1.15; }
 .focus { flex: none; width: 34px; height: 34px; }
-.ban { fill: none; stroke: #d8382c; stroke-width: 7; }
 
 .chairs {
   display: flex;

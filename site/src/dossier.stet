@@ -1,10 +1,9 @@
 // The case's brief, and the list of suspects with their habits.
 import icons { Icon }
-import ./art/objects { PropPicture }
-import ./art/portraits { Detective, Portrait, color_of }
-import ./art/scenery { LandmarkPicture }
+import ./art/badges { HabitBadge }
+import ./art/portraits { Portrait, color_of }
 import ./game
-import ./party { Focus, Habit, Suspect }
+import ./party { Habit, Suspect }
 import ./words
 
 pub view Brief() {
@@ -52,7 +51,7 @@ view SuspectRow(suspect: Suspect, habit: Habit) {
       <Portrait suspect={suspect}/>
     </svg>
     <p class="habit"><b>"The {suspect.title}"</b> " {words.habit_text(habit, suspect)}"</p>
-    <FocusBadge habit={habit}/>
+    <svg class="focus" viewBox="-45 -45 90 90" aria-hidden="true"><HabitBadge habit={habit}/></svg>
     <span class="sr-only">"In chair {@now + 1}, and belongs in chair {@then + 1}."</span>
     <span class="chairs" class.right={@now == @then} aria-hidden="true">
       if @now == @then {
@@ -63,24 +62,4 @@ view SuspectRow(suspect: Suspect, habit: Habit) {
       }
     </span>
   </li>
-}
-
-// A small picture of what the habit is about, struck through if the suspect avoids it.
-view FocusBadge(habit: Habit) {
-  <svg class="focus" viewBox="-44 -44 88 88" aria-hidden="true">
-    <circle r="41" fill="#f0e5c8"/>
-    <FocusPicture focus={habit.focus}/>
-    if habit.pull == :away {
-      <path class="ban" d="M-28 28 L28 -28 A40 40 0 0 1 -28 28 A40 40 0 0 1 28 -28"/>
-    }
-  </svg>
-}
-
-view FocusPicture(focus: Focus) {
-  match focus {
-    :prop(prop) => <g transform="translate(0 3)"><PropPicture prop={prop}/></g>
-    :landmark(landmark) => <g transform="scale(0.48)"><LandmarkPicture landmark={landmark}/></g>
-    :suspect(other) => <g transform="translate(0 4) scale(0.62)"><Portrait suspect={other}/></g>
-    :detective => <g transform="translate(0 2) scale(0.62)"><Detective/></g>
-  }
 }

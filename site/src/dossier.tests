@@ -14,7 +14,7 @@ test "the suspects are listed by rank, with their habits and their chairs" {
     "The Nephew edges toward the trifle",
   ]
   expect tab.texts(css(".chairs")) == ["7 → 5", "8 → 7", "4 → 6", "1 → 8", "3 → 2", "6 → 3"]
-  expect tab.count(css(".ban")) == 2
+  expect tab.count(css(".suspect .ban")) == 2
   expect tab.texts(css(".tally")) == ["0 blackouts · par 1"]
 }
 
