@@ -5,10 +5,11 @@
   padding: 0 20px 20px;
 }
 
-header { display: flex; align-items: center; gap: 8px; min-height: 64px; }
+header { display: flex; align-items: center; gap: 2px; min-height: 64px; }
 h1 { margin: 0; color: var(--gold); font-size: 1.55rem; font-weight: 700; line-height: 1.1; }
-.tagline { flex: 1; margin: 4px 0 0 12px; color: var(--faded); font-style: italic; }
-header button { flex: none; color: inherit; }
+.tagline { flex: 1; margin: 4px 0 0 16px; color: var(--faded); font-style: italic; }
+header button { flex: none; padding-inline: 10px; color: inherit; }
+header button[aria-pressed]:not(:hover) { background: none; }
 h1 i { color: var(--faded); font-weight: 400; }
 
 main {

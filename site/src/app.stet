@@ -1,5 +1,6 @@
 import icons { Icon }
 import site
+import widgets/tooltips
 import ./board { Board }
 import ./casebook { Casebook }
 import ./desk { Desk }
@@ -8,6 +9,7 @@ import ./game
 import ./help { Help, Reminder }
 import ./keys
 import ./replay { Notebook, Replay }
+import ./sound
 import ./verdict { Verdict }
 
 const config = site.Config { base: "./" }
@@ -28,6 +30,15 @@ view Page() {
         <Icon name={icons.circle_help}/>
         <span class="wide-only">"How to play"</span>
       </button>
+      <button
+        class="ghost"
+        aria-label="Sound"
+        aria-pressed={sound.is_on}
+        data-tip={if sound.is_on { "Turn the sound off" } else { "Turn the sound on" }}
+        on.click={sound.toggle()}
+      >
+        if sound.is_on { <Icon name={icons.volume_2}/> } else { <Icon name={icons.volume_x}/> }
+      </button>
     </header>
     <main>
       <div class="brief"><Brief/></div>
@@ -46,6 +57,7 @@ view Page() {
         if game.case.rounds.is_empty() { <Reminder/> } else { <Notebook/> }
       </div>
     </main>
+    <tooltips.Tooltips/>
     if @shows_help { <Help on.close={@shows_help = false}/> }
     if @shows_casebook { <Casebook on.close={@shows_casebook = false}/> }
   </div>

@@ -1,10 +1,10 @@
-import test_tabs { css, open_tab }
-import ./helpers { drawn_chair, drawn_place, drawn_seating, suspects }
+import test_tabs { css }
+import ./helpers { drawn_chair, drawn_place, drawn_seating, suspects, open_game }
 
 with test_tabs
 
 test "the picture shows where everyone is, and the plates show where they belong" {
-  tab = open_tab("/")
+  tab = open_game("/")
   expect drawn_seating(tab) == [7, 8, 4, 1, 3, 6]
   expect drawn_chair(tab, "detective") == 2
   expect (drawn_place(tab, "sherry"), drawn_place(tab, "cat"), drawn_place(tab, "trifle"))
@@ -14,7 +14,7 @@ test "the picture shows where everyone is, and the plates show where they belong
 }
 
 test "each suspect is thinking of what their habit is about, struck through if they avoid it" {
-  tab = open_tab("/?case=5")
+  tab = open_game("/?case=5")
   thoughts = suspects.map(name => {
     about = tab.attribute(css("[data-person={name}] [data-about]"), "data-about") else "nothing"
     if tab.count(css("[data-person={name}] .ban")) == 1 { "no {about}" } else { about }

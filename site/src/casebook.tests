@@ -1,5 +1,5 @@
-import test_tabs { BrowserTab, css, open_blank_tab, open_tab, wait }
-import ./helpers { drawn_seating, lights_out, move_prop }
+import test_tabs { BrowserTab, css, open_blank_tab, wait }
+import ./helpers { drawn_seating, lights_out, move_prop, open_game }
 
 with test_tabs
 
@@ -13,7 +13,7 @@ fn stars_in_casebook(tab: BrowserTab, number: Int) -> Int {
 }
 
 test "a solved case leads to the next, and Back returns to its verdict" {
-  tab = open_tab("/")
+  tab = open_game("/")
   tab.click("Take chair 1")
   lights_out(tab)
   tab.click("Next case")
@@ -24,7 +24,7 @@ test "a solved case leads to the next, and Back returns to its verdict" {
 }
 
 test "a half-played case is still there on the next visit" {
-  tab = open_tab("/?case=3")
+  tab = open_game("/?case=3")
   move_prop(tab, "cat", 3)
   lights_out(tab)
   seating = drawn_seating(tab)
@@ -34,7 +34,7 @@ test "a half-played case is still there on the next visit" {
 }
 
 test "a worse score doesn't replace a better one, even from another tab" {
-  (tab, other) = (open_tab("/"), open_tab("/"))
+  (tab, other) = (open_game("/"), open_game("/"))
   lights_out(other)
   expect stars_in_casebook(tab, 1) == 0
   for each_tab in [tab, other] {
@@ -48,7 +48,7 @@ test "a worse score doesn't replace a better one, even from another tab" {
 }
 
 test "leaving in the middle of a blackout changes neither case" {
-  tab = open_tab("/")
+  tab = open_game("/")
   tab.click("Take chair 1")
   tab.click("Lights out")
   tab.click("Casebook")
@@ -61,7 +61,7 @@ test "leaving in the middle of a blackout changes neither case" {
 }
 
 test "a cold case joins the casebook once it's started" {
-  tab = open_tab("/")
+  tab = open_game("/")
   tab.click("Casebook")
   expect tab.count(css("dialog li")) == 10
   tab.click("Open a new cold case")
@@ -74,7 +74,7 @@ test "a cold case joins the casebook once it's started" {
 }
 
 test "an address that names no case opens the first" {
-  tab = open_tab("/?case={each("0", "10000", "-3", "soup", "")}")
+  tab = open_game("/?case={each("0", "10000", "-3", "soup", "")}")
   expect heading(tab) == "1. The Cold Shoulder" and tab.address() == "/?case=1"
 }
 

@@ -19,7 +19,12 @@ pub view DiningRoom(
   is_solved: Bool,
   reason: Reason?,
 ) {
-  <svg viewBox="-400 -400 800 800" class.planning={not is_dark and not is_solved and reason is none} role="img" aria-label="A round table with eight chairs">
+  <svg
+    viewBox="-400 -400 800 800"
+    class.planning={not is_dark and not is_solved and reason is none}
+    role="img"
+    aria-label="A round table with eight chairs"
+  >
     <Scenery/>
     if reason is some(why) { <Anchor reason={why}/> }
     <clipPath id="miniature"><circle r="31"/></clipPath>

@@ -1,10 +1,10 @@
-import test_tabs { css, open_tab, wait }
-import ./helpers { lights_out }
+import test_tabs { css, wait }
+import ./helpers { lights_out, open_game }
 
 with test_tabs
 
 test "the suspects are listed by rank, with their habits and their chairs" {
-  tab = open_tab("/")
+  tab = open_game("/")
   expect tab.texts(css(".habit")) == [
     "The Duchess avoids you",
     "The Bishop edges toward the sherry",
@@ -19,7 +19,7 @@ test "the suspects are listed by rank, with their habits and their chairs" {
 }
 
 test "ticks appear when the lights come back, in the list and on the plates" {
-  tab = open_tab("/")
+  tab = open_game("/")
   tab.click("Take chair 4")
   tab.click("Lights out")
   wait(2s)

@@ -9,6 +9,7 @@ import ./ring { Chair }
 import ./room { Move }
 import ./saved
 import ./scene
+import ./sound
 
 pub type Phase =
   | lit
@@ -116,9 +117,11 @@ pub action lights_out() {
   round = next.rounds[next.rounds.size - 1]
   for seated in 0..=suspect_count {
     @phase = :dark(round, seated)
+    if seated == 0 { sound.lights_out() } else { sound.sit_down(seated - 1) }
     await sleep(if seated == 0 or seated == suspect_count { 650ms } else { 380ms })
   }
 
+  if next.is_solved() { sound.reveal_thief() }
   advance_to(next)
 }
 

@@ -1,12 +1,12 @@
-import test_tabs { css, open_tab, wait }
-import ./helpers { drawn_chair, drawn_place, drawn_seating, move_prop, prompt }
+import test_tabs { css, wait }
+import ./helpers { drawn_chair, drawn_place, drawn_seating, move_prop, prompt, open_game }
 
 with test_tabs
 
 const first_seating = [7, 8, 4, 1, 3, 6]
 
 test "taking a suspect's chair makes them stand, and going back seats them again" {
-  tab = open_tab("/")
+  tab = open_game("/")
   tab.click("Take chair 4")
   expect prompt(tab) == "Your plan: Take chair 4."
   expect drawn_chair(tab, "detective") == 4
@@ -17,7 +17,7 @@ test "taking a suspect's chair makes them stand, and going back seats them again
 }
 
 test "in the dark, the suspects sit down one at a time in order of rank" {
-  tab = open_tab("/")
+  tab = open_game("/")
   tab.click("Take chair 4")
   tab.click("Lights out")
   wait(100ms)
@@ -32,7 +32,7 @@ test "in the dark, the suspects sit down one at a time in order of rank" {
 }
 
 test "only the latest move is planned, whether it's a chair or an object" {
-  tab = open_tab("/")
+  tab = open_game("/")
   tab.click("Take chair 5")
   move_prop(tab, "cat", 4)
   expect drawn_chair(tab, "detective") == 2 and drawn_place(tab, "cat") == 4
@@ -44,7 +44,7 @@ test "only the latest move is planned, whether it's a chair or an object" {
 }
 
 test "an object can't be put on another, and the lights stay on until it's put down" {
-  tab = open_tab("/")
+  tab = open_game("/")
   tab.click("The cat, at chair 8")
   expect tab.is_disabled("Put the cat at chair 7") and tab.is_disabled("Lights out")
   tab.click("The cat, at chair 8")
@@ -52,14 +52,14 @@ test "an object can't be put on another, and the lights stay on until it's put d
 }
 
 test "putting an object back where it was is no move at all" {
-  tab = open_tab("/")
+  tab = open_game("/")
   move_prop(tab, "cat", 4)
   move_prop(tab, "cat", 8)
   expect drawn_place(tab, "cat") == 8 and prompt(tab).starts_with("Take any chair")
 }
 
 test "nothing can be changed in the dark, and a double click is one blackout" {
-  tab = open_tab("/")
+  tab = open_game("/")
   move_prop(tab, "cat", 4)
   tab.double_click("Lights out")
   expect tab.is_disabled("Take chair 1") and tab.is_disabled("Undo")

@@ -7,7 +7,11 @@ import ./keys
 pub view Reminder() {
   <ul class="reminder">
     <li>"Each " <b>"plate"</b> " shows who sat there on the night."</li>
-    <li>"In the dark all six stand, then sit down " <b>"by rank"</b> ", each in the free chair that best fits their habit."</li>
+    <li>
+      "In the dark all six stand, then sit down "
+      <b>"by rank"</b>
+      ", each in the free chair that best fits their habit."
+    </li>
     <li>"Ties go " <b>"clockwise"</b> ", starting with their own chair."</li>
   </ul>
 }
@@ -47,7 +51,12 @@ pub view Help(on.close) {
     </p>
     <div class="wide-only">
       <h3>"Keys"</h3>
-      <p><kbd>"1"</kbd> " to " <kbd>"8"</kbd> " take that chair, or put down there what you’ve picked up."</p>
+      <p>
+        <kbd>"1"</kbd>
+        " to "
+        <kbd>"8"</kbd>
+        " take that chair, or put down there what you’ve picked up."
+      </p>
       <shortcuts.Sheet class="keys" commands={keys.commands}/>
     </div>
   </dialog.Dialog>

@@ -1,5 +1,5 @@
 // Ways for page tests to read the picture. Chairs count from 1 here, as they do on the page.
-import test_tabs { BrowserTab, css, wait }
+import test_tabs { BrowserTab, css, open_blank_tab, wait }
 
 pub const suspects: List<Text> = ["duchess", "bishop", "colonel", "professor", "actress", "nephew"]
 
@@ -29,4 +29,12 @@ pub fn lights_out(tab: BrowserTab) {
 pub fn move_prop(tab: BrowserTab, prop: Str, chair: Int) {
   tab.click("The {prop}, at chair {drawn_place(tab, prop)}")
   tab.click("Put the {prop} at chair {chair}")
+}
+
+// Sound needs a real browser, which is slow, so most tests play without it.
+pub fn open_game(address: Str) -> BrowserTab {
+  tab = open_blank_tab()
+  tab.store(:local, "musical-chairs-sound", "false")
+  tab.visit(address)
+  tab
 }

@@ -1,5 +1,5 @@
-import test_tabs { css, open_tab }
-import ./helpers { drawn_place, lights_out, prompt }
+import test_tabs { css }
+import ./helpers { drawn_place, lights_out, prompt, open_game }
 import ./stories { stories }
 
 test "following the hints solves each case in par" {
@@ -21,7 +21,7 @@ test "a hint says so when there's no short way left" {
 }
 
 test "a hint nudges first, and only plans the move when asked again" with test_tabs {
-  tab = open_tab("/?case=2")
+  tab = open_game("/?case=2")
   tab.click("Hint")
   expect tab.texts(css(".hint")) == ["You can finish in 1 blackout. Think about the sherry."]
   expect drawn_place(tab, "sherry") == 8
@@ -35,7 +35,7 @@ test "a hint nudges first, and only plans the move when asked again" with test_t
 }
 
 test "a hint is about the room as it is now" with test_tabs {
-  tab = open_tab("/")
+  tab = open_game("/")
   tab.click("Hint")
   lights_out(tab)
   expect tab.count(css(".hint")) == 0

@@ -1,10 +1,10 @@
-import test_tabs { css, open_tab, role, wait }
-import ./helpers { prompt }
+import test_tabs { css, role, wait }
+import ./helpers { prompt, open_game }
 
 with test_tabs
 
 test "a case can be solved by keys alone" {
-  tab = open_tab("/?case=3")
+  tab = open_game("/?case=3")
   for key in ["1", "l"] { tab.press(key) }
   wait(4s)
   for key in ["c", "3", "l"] { tab.press(key) }
@@ -15,7 +15,7 @@ test "a case can be solved by keys alone" {
 }
 
 test "keys do nothing in the dark" {
-  tab = open_tab("/")
+  tab = open_game("/")
   for key in ["4", "l", "1", "c", "l", "u", "r", "h", "escape"] { tab.press(key) }
   wait(8s)
   expect tab.texts(css(".move")) == ["1. Take chair 4"]
@@ -23,7 +23,7 @@ test "keys do nothing in the dark" {
 }
 
 test "an object stays in the hand if its place is taken, and Escape backs out a step at a time" {
-  tab = open_tab("/")
+  tab = open_game("/")
   for key in ["c", "4", "c", "7", "l"] { tab.press(key) }
   expect prompt(tab) == "Choose an empty place for the cat."
   tab.press("escape")
@@ -33,7 +33,7 @@ test "an object stays in the hand if its place is taken, and Escape backs out a 
 }
 
 test "the arrows step through a replay, and the focus comes back afterward" {
-  tab = open_tab("/")
+  tab = open_game("/")
   tab.press("r")
   expect tab.count(css(".account")) == 0
   tab.press("l")
@@ -46,7 +46,7 @@ test "the arrows step through a replay, and the focus comes back afterward" {
 }
 
 test "keys don't reach the game while the help is open" {
-  tab = open_tab("/")
+  tab = open_game("/")
   tab.click("How to play")
   expect tab.has_text(role(:dialog), "Pick up the sherry")
   for key in ["4", "escape"] { tab.press(key) }

@@ -49,6 +49,7 @@ pub view Notebook() {
         <button
           class="ghost small"
           aria-label="Replay blackout {index + 1}"
+          data-tip="Replay with the lights on"
           disabled={game.is_dark}
           on.click={game.start_replay(index)}
         >

@@ -1,10 +1,12 @@
-import test_tabs { BrowserTab, css, open_tab }
-import ./helpers { drawn_chair, drawn_place, drawn_seating, lights_out, move_prop, prompt }
+import test_tabs { BrowserTab, css }
+import ./helpers {
+  drawn_chair, drawn_place, drawn_seating, lights_out, move_prop, prompt, open_game,
+}
 
 with test_tabs
 
 fn after_taking_chair(chair: Int) -> BrowserTab {
-  tab = open_tab("/")
+  tab = open_game("/")
   tab.click("Take chair {chair}")
   lights_out(tab)
   tab
@@ -50,7 +52,7 @@ test "each free chair is marked with its distance from what the habit is about" 
 
 test "an arrow goes clockwise from the suspect's own chair to the one that wins a tie" {
   // The Colonel, from chair 4, can't have chair 6. Chair 5 comes before chair 7.
-  tab = open_tab("/")
+  tab = open_game("/")
   move_prop(tab, "sherry", 1)
   lights_out(tab)
   tab.click("Replay")

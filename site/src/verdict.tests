@@ -1,10 +1,10 @@
-import test_tabs { css, open_tab }
-import ./helpers { drawn_chair, drawn_seating, lights_out }
+import test_tabs { css }
+import ./helpers { drawn_chair, drawn_seating, lights_out, open_game }
 
 with test_tabs
 
 test "the thief is revealed beside the jewel case, and only at the end" {
-  tab = open_tab("/")
+  tab = open_game("/")
   tab.click("Take chair 1")
   expect tab.count(css(".necklace")) == 0 and not tab.is_visible("It was the Nephew!")
   lights_out(tab)
@@ -25,7 +25,7 @@ test "each extra blackout is counted, and costs stars" {
     (2, 2, "3 blackouts. It can be done in 1."),
     (3, 1, "4 blackouts. It can be done in 1."),
   )
-  tab = open_tab("/")
+  tab = open_game("/")
   for _ in 0..wasted { lights_out(tab) }
   tab.click("Take chair 1")
   lights_out(tab)

@@ -18,9 +18,15 @@ pub view HabitBadge(habit: Habit) {
 
 view FocusPicture(focus: Focus) {
   match focus {
-    :prop(prop) => <g data-about={prop.name} transform="translate(0 3) scale(0.95)"><PropPicture prop={prop}/></g>
-    :landmark(landmark) => <g data-about={landmark.name} transform="scale(0.44)"><LandmarkPicture landmark={landmark}/></g>
-    :suspect(other) => <g data-about={other.name} transform="translate(0 4) scale(0.6)"><Portrait suspect={other}/></g>
+    :prop(prop) => <g data-about={prop.name} transform="translate(0 3) scale(0.95)">
+      <PropPicture prop={prop}/>
+    </g>
+    :landmark(landmark) => <g data-about={landmark.name} transform="scale(0.44)">
+      <LandmarkPicture landmark={landmark}/>
+    </g>
+    :suspect(other) => <g data-about={other.name} transform="translate(0 4) scale(0.6)">
+      <Portrait suspect={other}/>
+    </g>
     :detective => <g data-about="you" transform="translate(0 2) scale(0.6)"><Detective/></g>
   }
 }
