@@ -1,5 +1,5 @@
-import test_tabs { css }
-import ./helpers { drawn_chair, drawn_place, drawn_seating, suspects, open_game }
+import test_tabs { BrowserTab, css }
+import ./helpers { drawn_chair, drawn_place, drawn_seating, suspects, open_game, lights_out }
 
 with test_tabs
 
@@ -21,4 +21,37 @@ test "each suspect is thinking of what their habit is about, struck through if t
   })
 
   expect thoughts == ["no colonel", "trifle", "sherry", "cat", "you", "actress"]
+}
+
+// The chair that each suspect's row says they're in, or belong in.
+fn listed_chairs(tab: BrowserTab, belonging: Bool) -> List<Int> {
+  tab.texts(css(".chairs")).map(text => {
+    (now, then) = text.cut_text(" → ")
+    (if belonging { then else now } else { now }).to_int() else panic("that isn't a chair")
+  })
+}
+
+test "each written case, and a cold one, plays through to a thief in the jewel case's chair" {
+  set_time_limit(120s)
+  tab = open_game("/")
+  for number in 1..=11 {
+    goal = listed_chairs(tab, true)
+    while tab.count(css(".verdict")) == 0 {
+      for button in ["Hint", "Show me"] { tab.click(button) }
+      lights_out(tab)
+      expect Set.of(listed_chairs(tab, false)).size == 6
+    }
+
+    expect listed_chairs(tab, false) == goal and tab.count(css(".score .earned")) == 3
+    names = tab.texts(css(".habit b")).map(name => "It was the {name.cut(' ').1 else ""}!")
+    thief = names.find(tab.texts(css(".verdict h3"))[0]) else panic("nobody is named")
+    expect tab.has_text(css(".evidence"), "stood at chair {goal[thief]}.")
+    tab.click("Next case")
+    expect tab.address() == "/?case={number + 1}"
+  }
+}
+
+test "random clicks and keys never break the page" {
+  set_time_limit(120s)
+  open_game("/?case={each(1, 13)}").run_random_steps(60)
 }

@@ -24,3 +24,9 @@ test "the last case has only one way through in four, as its brief says" {
     now = onward[0]
   }
 }
+
+test "the first case is forgiving, and chair 1 solves it after any other chair" {
+  story = stories[0]
+  astray = blackout(story.habits, story.start, :sit(each(0..8)))
+  expect blackout(story.habits, astray, :sit(0)).seating == story.old_seating
+}
