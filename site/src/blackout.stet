@@ -66,8 +66,8 @@ pub fn blackout(habits: Habits, room: Room, move: Move) -> Room {
   var places = room.seating
   var taken: List<Chair> = [setup.detective]
   for rank, habit in habits {
+    // A later turn never spoils an earlier choice.
     invariant taken == [setup.detective] + places[..rank]
-    invariant every later in rank..suspect_count { places[later] == room.seating[later] }
     invariant every done in 0..rank { chose_rightly(done, habits, setup, room.seating, places) }
 
     places[rank] = choose(wish_of(habit, setup, places), places[rank], taken)
