@@ -51,5 +51,10 @@ html, body { background: #101b1a; }
   text-transform: uppercase;
 }
 
-dialog > header { display: flex; align-items: center; justify-content: space-between; margin-bottom: 10px; }
+dialog > header {
+  display: flex;
+  align-items: center;
+  justify-content: space-between;
+  margin-bottom: 10px;
+}
 dialog > header h2 { margin: 0; color: var(--gold); font-size: 1.5rem; font-weight: 700; }

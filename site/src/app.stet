@@ -1,3 +1,4 @@
+// The page: the picture on one side, and the case and the controls on the other.
 import icons { Icon }
 import site
 import widgets/tooltips
@@ -19,27 +20,7 @@ view Page() {
   var shows_help = false
 
   <div class="dark page" on.keydown={keys.press(event)}>
-    <header>
-      <h1>"Musical Chairs " <i>"for"</i> " Suspects"</h1>
-      <p class="tagline">"Seat them as they sat that night, and find the thief."</p>
-      <button class="ghost" aria-label="Casebook" on.click={@shows_casebook = true}>
-        <Icon name={icons.book_open}/>
-        <span class="wide-only">"Casebook"</span>
-      </button>
-      <button class="ghost" aria-label="How to play" on.click={@shows_help = true}>
-        <Icon name={icons.circle_help}/>
-        <span class="wide-only">"How to play"</span>
-      </button>
-      <button
-        class="ghost"
-        aria-label="Sound"
-        aria-pressed={sound.is_on}
-        data-tip={if sound.is_on { "Turn the sound off" } else { "Turn the sound on" }}
-        on.click={sound.toggle()}
-      >
-        if sound.is_on { <Icon name={icons.volume_2}/> } else { <Icon name={icons.volume_x}/> }
-      </button>
-    </header>
+    <Masthead on.casebook={@shows_casebook = true} on.help={@shows_help = true}/>
     <main>
       <div class="brief"><Brief/></div>
       <div class="picture"><Board/></div>
@@ -61,4 +42,28 @@ view Page() {
     if @shows_help { <Help on.close={@shows_help = false}/> }
     if @shows_casebook { <Casebook on.close={@shows_casebook = false}/> }
   </div>
+}
+
+view Masthead(on.casebook, on.help) {
+  <header>
+    <h1>"Musical Chairs " <i>"for"</i> " Suspects"</h1>
+    <p class="tagline">"Seat them as they sat that night, and find the thief."</p>
+    <button class="ghost" aria-label="Casebook" on.click={on.casebook()}>
+      <Icon name={icons.book_open}/>
+      <span class="wide-only">"Casebook"</span>
+    </button>
+    <button class="ghost" aria-label="How to play" on.click={on.help()}>
+      <Icon name={icons.circle_help}/>
+      <span class="wide-only">"How to play"</span>
+    </button>
+    <button
+      class="ghost"
+      aria-label="Sound"
+      aria-pressed={sound.is_on}
+      data-tip={if sound.is_on { "Turn the sound off" } else { "Turn the sound on" }}
+      on.click={sound.toggle()}
+    >
+      if sound.is_on { <Icon name={icons.volume_2}/> } else { <Icon name={icons.volume_x}/> }
+    </button>
+  </header>
 }

@@ -41,9 +41,19 @@ button:focus-visible { outline: 3px solid #7fd0ff; outline-offset: 0; }
   background: #e0b95533;
 }
 
-.prop { width: 9.2%; height: 9.2%; border-radius: 50%; translate: -50% -50%; cursor: grab; touch-action: none; }
+.prop {
+  width: 9.2%;
+  height: 9.2%;
+  border-radius: 50%;
+  translate: -50% -50%;
+  cursor: grab;
+  touch-action: none;
+}
 
 @media (hover: hover) {
-  .chair:enabled:hover, .prop:enabled:hover { background: #ffd76a22; box-shadow: 0 0 0 2px #e0b955aa; }
+  .chair:enabled:hover, .prop:enabled:hover {
+    background: #ffd76a22;
+    box-shadow: 0 0 0 2px #e0b955aa;
+  }
   .offered:hover::after { background: #e0b955aa; }
 }

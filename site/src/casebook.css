@@ -2,7 +2,14 @@
 h3 { margin: 18px 0 0; color: var(--gold); font-size: 1.1rem; }
 p { margin: 2px 0 10px; color: var(--faded); }
 
-ol { display: grid; grid-template-columns: repeat(auto-fill, minmax(min(19rem, 100%), 1fr)); gap: 6px; margin: 0; padding: 0; list-style: none; }
+ol {
+  display: grid;
+  grid-template-columns: repeat(auto-fill, minmax(min(19rem, 100%), 1fr));
+  gap: 6px;
+  margin: 0;
+  padding: 0;
+  list-style: none;
+}
 ol:has(li) + a { margin-top: 10px; }
 li { display: grid; margin: 0; }
 li a {

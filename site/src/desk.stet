@@ -1,6 +1,7 @@
 // What to do next, and the buttons to do it with.
 import icons { Icon }
 import ./game
+import ./party { suspect_count }
 import ./words
 
 pub view Desk() {
@@ -40,5 +41,5 @@ fn prompt() -> Text {
   if game.plan is some(move) { return "Your plan: {words.move_text(move, game.setup)}." }
   latest = game.case.rounds.last() else return "Take any chair, or move one object on the table."
   placed = game.case.mystery.count_placed(latest.after)
-  "{placed} of 6 in place. Take a chair, move an object or stay put."
+  "{placed} of {suspect_count} in place. Take a chair, move an object or stay put."
 }

@@ -15,7 +15,13 @@ text { text-anchor: middle; dominant-baseline: central; font-weight: 700; }
 .chair-number circle { fill: #2b1a10; }
 .chair-number text { fill: #f6ecd4; font: 700 20px var(--font-figures); }
 .tick circle { fill: #24854a; stroke: #fff; stroke-width: 2; }
-.tick path { fill: none; stroke: #fff; stroke-width: 3.5; stroke-linecap: round; stroke-linejoin: round; }
+.tick path {
+  fill: none;
+  stroke: #fff;
+  stroke-width: 3.5;
+  stroke-linecap: round;
+  stroke-linejoin: round;
+}
 
 .prop { transition: transform 0.15s; }
 .held { transform: translateY(-10px) scale(1.25); }

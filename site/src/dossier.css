@@ -1,6 +1,12 @@
 p, h2, ol { margin: 0; }
 
-.heading { display: flex; flex-wrap: wrap; align-items: baseline; justify-content: space-between; gap: 0 12px; }
+.heading {
+  display: flex;
+  flex-wrap: wrap;
+  align-items: baseline;
+  justify-content: space-between;
+  gap: 0 12px;
+}
 h2 { font-size: 1.4rem; font-weight: 700; }
 .tally { color: var(--gold); white-space: nowrap; }
 .brief > p { margin-top: 2px; color: var(--faded); font-style: italic; line-height: 1.35; }

@@ -31,7 +31,7 @@ pub var held: Prop? = none
 pub var hint: Hint? = none
 
 pub live setup = @case.room().setup
-pub live next_move = @plan else Move.sit(@setup.detective)
+live next_move = @plan else Move.sit(@setup.detective)
 pub live is_dark = @phase is :dark(_, _)
 pub live is_replaying = @phase is :replay(_, _, _)
 pub live can_plan = @phase == :lit and not @case.is_solved()
@@ -107,7 +107,7 @@ pub fn ask_for_hint() {
   }
 }
 
-// The case only changes when the lights come back, so nothing on the page gives the result away.
+// The case only changes when the lights come back, so the ticks and the verdict wait for them.
 pub action lights_out() {
   skip if running
 

@@ -1,6 +1,12 @@
 b { color: var(--gold); }
 
-.reminder { margin: 0; padding-left: 1.2em; color: var(--faded); font-size: 0.93rem; line-height: 1.3; }
+.reminder {
+  margin: 0;
+  padding-left: 1.2em;
+  color: var(--faded);
+  font-size: 0.93rem;
+  line-height: 1.3;
+}
 .reminder li { margin: 0 0 2px; }
 
 .help { width: min(44rem, 100vw - 20px); max-width: none; line-height: 1.35; }

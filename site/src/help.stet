@@ -38,7 +38,8 @@ pub view Help(on.close) {
       <li>
         <b>"They sit down in order of rank,"</b>
         " each in the free chair that’s nearest to what they like, or farthest from what they avoid. "
-        "Distance is counted in places round the table. Someone who is still standing counts as being at their last chair."
+        "Distance is counted in places round the table. "
+        "Someone who is still standing counts as being at their last chair."
       </li>
       <li>
         <b>"Ties go clockwise."</b>

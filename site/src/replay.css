@@ -2,7 +2,14 @@
 h3 { margin: 0 0 2px; color: var(--gold); font-size: 1.15rem; font-weight: 700; }
 
 ol { margin: 0; padding: 0; list-style: none; }
-li { display: flex; align-items: center; gap: 10px; margin: 0; padding-left: 4px; font-size: 0.95rem; }
+li {
+  display: flex;
+  align-items: center;
+  gap: 10px;
+  margin: 0;
+  padding-left: 4px;
+  font-size: 0.95rem;
+}
 li + li { border-top: 1px solid var(--border); }
 .move { flex: 1; }
 .placed { color: var(--faded); white-space: nowrap; }

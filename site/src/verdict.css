@@ -1,7 +1,19 @@
 .verdict { border-color: var(--gold); }
 h3 { margin: 0; color: var(--gold); font-size: 1.45rem; font-weight: 700; }
 .evidence { color: var(--faded); }
-blockquote { margin: 8px 0 0; padding: 0 0 0 12px; border-left: 3px solid var(--gold); color: var(--foreground); font-style: italic; line-height: 1.35; }
+blockquote {
+  margin: 8px 0 0;
+  padding: 0 0 0 12px;
+  border-left: 3px solid var(--gold);
+  color: var(--foreground);
+  font-style: italic;
+  line-height: 1.35;
+}
 .score { display: flex; align-items: center; gap: 8px; font-size: 0.95rem; }
 .stars { flex: none; color: #4a5a54; font-size: 1.15rem; line-height: 1; }
 .earned { color: var(--gold); }
+
+@media (max-width: 420px) {
+  .buttons button { flex: 1; }
+  .buttons .primary { flex-basis: 100%; }
+}

@@ -3,7 +3,12 @@
 .away { fill: #ff4436; }
 
 .gap rect { fill: #17100c; stroke: #b4bdae; stroke-width: 1.5; }
-.gap text { fill: #f6ecd4; font: 700 21px var(--font-figures); text-anchor: middle; dominant-baseline: central; }
+.gap text {
+  fill: #f6ecd4;
+  font: 700 21px var(--font-figures);
+  text-anchor: middle;
+  dominant-baseline: central;
+}
 .tied rect { stroke: var(--gold); stroke-width: 4; }
 .chosen rect { fill: var(--gold); stroke: #17100c; }
 .chosen text { fill: #17100c; }
