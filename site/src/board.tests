@@ -63,3 +63,19 @@ test "a touch that's interrupted leaves nothing in the hand" {
   expect prompt(tab) == "Choose an empty place for the sherry."
   expect not tab.overflows_horizontally(css("html"))
 }
+
+// The chair in whose direction an element is really drawn, counted from 1.
+fn seen_at(tab: BrowserTab, selector: Str) -> Int? {
+  (board, box) = (tab.bounding_box(css(".board")), tab.bounding_box(css(selector)))
+  across = (box.x + box.width / 2.0 - board.x) / board.width
+  down = (box.y + box.height / 2.0 - board.y) / board.height
+  layout.chair_toward(layout.from_fractions(across, down)).map(chair => chair + 1)
+}
+
+test "plates, people and landmarks are drawn at the chairs that the words give them" {
+  tab = open_tab("/")
+  expect seen_at(tab, ".plate[data-owner=duchess]") == 5
+    and seen_at(tab, ".plate[data-owner=actress]") == 2
+  expect seen_at(tab, "[data-person=colonel] .name-tag") == 4
+  expect seen_at(tab, "[data-landmark=fire]") == 8 and seen_at(tab, "[data-landmark=window]") == 2
+}

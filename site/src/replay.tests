@@ -85,3 +85,24 @@ test "the winning blackout can be replayed, and then the verdict comes back" {
   tab.click("Close")
   expect tab.count(css(".spotlight")) == 1 and tab.is_visible("It was the Nephew!")
 }
+
+test "the words, the arrow and the list all follow a tie that goes the long way round" {
+  tab = open_game("/")
+  move_prop(tab, "sherry", 6)
+  lights_out(tab)
+  tab.click("Replay")
+  for _ in 0..2 { tab.click("Next") }
+  expect tab.texts(css(".account p")) == [
+    "He edges toward the sherry, which is at chair 6. Chair 6 would be nearer, but the Duchess has it."
+      + " The nearest free chairs are 5 and 7, each 1 place away."
+      + " Going clockwise from his own chair 8, chair 5 comes first.",
+  ]
+  expect tab.attribute(css(".shaft"), "d") == "M-160 -160 A226 226 0 1 1 0 226"
+  expect tab.texts(css(".chairs")) == ["6 → 5", "5 → 7", "4 → 6", "1 → 8", "3 → 2", "6 → 3"]
+}
+
+test "a replay opens with the move that was made" {
+  tab = after_taking_chair(4)
+  tab.click("Replay")
+  expect tab.has_text(css(".account p"), "Your move was: Take chair 4.")
+}
