@@ -90,7 +90,9 @@ view Landmarks() {
     <g transform="rotate({layout.degrees(landmark.chair)}) translate(0 -452)">
       <path d="M-150 0 H150 L0 -150Z" fill="#1c1512"/>
       if landmark == :fire { <circle cy="30" r="140" fill="url(#firelight)"/> }
-      <g data-landmark={landmark.name} transform="scale(1.05)"><LandmarkPicture landmark={landmark}/></g>
+      <g data-landmark={landmark.name} transform="scale(1.05)">
+        <LandmarkPicture landmark={landmark}/>
+      </g>
     </g>
   }
 }
