@@ -61,6 +61,7 @@ pub fn blackout(habits: Habits, room: Room, move: Move) -> Room {
 
   // A Room can't be made with two people in one chair, so this also says that there never are.
   claim never panics
+  claim terminates
 
   setup = room.setup.after(move)
   var places = room.seating

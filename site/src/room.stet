@@ -30,6 +30,11 @@ pub fn Setup.place_of(self, prop: Prop) -> Chair { @props[Int(prop)] }
 // Any chair can be taken, since its suspect is about to stand up anyway. An object can only be put
 // in a place that has none.
 pub fn Setup.allows(self, move: Move) -> Bool {
+  claim if move is :sit(_) { result }
+  claim if move is :place(_, chair) {
+    result == every prop: Prop { @place_of(prop) != chair }
+  }
+
   match move {
     :sit(_) => true
     :place(_, chair) => not @props.has(chair)
@@ -37,9 +42,22 @@ pub fn Setup.allows(self, move: Move) -> Bool {
 }
 
 pub fn Setup.moves(self) -> List<Move> {
+  claim every move: Move { result.has(move) == @allows(move) }
+
   var moves = all_chairs.map(chair => Move.sit(chair))
-  for prop in Prop.all {
-    for chair in all_chairs {
+  for done, prop in Prop.all {
+    invariant every move: Move {
+      moves.has(move) == (@allows(move) and not (move is :place(moved, _) and Int(moved) >= done))
+    }
+
+    spec before = moves
+    for tried, chair in all_chairs {
+      invariant every move: Move {
+        moves.has(move)
+          == (before.has(move)
+            or (@allows(move) and move is :place(moved, to) and moved == prop and to < tried))
+      }
+
       if @allows(:place(prop, chair)) { moves.push(:place(prop, chair)) }
     }
   }

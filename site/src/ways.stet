@@ -1,0 +1,22 @@
+// What a list of moves leads to. This is only for claims, and knows nothing of how a search works.
+import ./blackout { blackout }
+import ./party { Habits }
+import ./room { Move, Room, Seating }
+
+// The room after each of the moves and its blackout, or none if one of them isn't legal.
+pub spec fn outcome(habits: Habits, start: Room, moves: [Move]) -> Room? {
+  last = moves.last() else return start
+  before = try outcome(habits, start, moves[..moves.size - 1])
+  if before.setup.allows(last) { blackout(habits, before, last) } else { none }
+}
+
+// The moves are all legal, and end with the suspects in these chairs.
+pub spec fn arrives(habits: Habits, start: Room, goal: Seating, moves: [Move]) -> Bool {
+  outcome(habits, start, moves) is some(end) and end.seating == goal
+}
+
+pub spec fn needs_at_least(habits: Habits, start: Room, goal: Seating, blackouts: Int) -> Bool {
+  every moves: List<Move> {
+    if arrives(habits, start, goal, moves) { moves.size >= blackouts }
+  }
+}
