@@ -5,6 +5,7 @@ import ./party { Focus, Habit, Habits, Landmark, Prop, Suspect, away, suspect_co
 import ./ring { all_chairs }
 import ./room { Room, Seating, Setup }
 import ./search
+import ./ways { needs_exactly }
 
 const pars: List<Int> = [3, 2, 3, longest_par]
 const events: List<Text> = ["Affair", "Scandal", "Uproar", "Muddle", "Incident", "Outrage", "Fuss"]
@@ -30,6 +31,15 @@ pub fn title(number: Int) -> Text {
 pub fn par(number: Int) -> Int { pars[number.floor_mod(pars.size)] }
 
 pub fn cold_case(number: Int) -> Mystery {
+  // Par is the fewest blackouts that will do it, and is near enough for a hint to find.
+  claim needs_exactly(result.habits, result.start, result.old_seating, result.par)
+  claim result.par <= longest_par
+  claim every suspect: Suspect { result.start.chair_of(suspect) != result.old_chair(suspect) }
+
+  // The casebook lists a case by its title and par without making it.
+  claim result.title == title(number) and result.par == par(number)
+  claim result.confession == confession(result.thief)
+
   var rng = random.new(number)
 
   // Now and then the habits leave nothing worth asking for, and another party is invited.
@@ -53,10 +63,21 @@ pub fn cold_case(number: Int) -> Mystery {
   }
 }
 
+spec fn is_worth_asking(habits: Habits, start: Room, goal: Seating, blackouts: Int) -> Bool {
+  needs_exactly(habits, start, goal, blackouts)
+    and every rank in 0..suspect_count { goal[rank] != start.seating[rank] }
+}
+
 // The seatings that take exactly this many blackouts to reach, and have nobody where they start.
 fn goals(habits: Habits, start: Room, blackouts: Int) -> List<Seating> {
+  claim every goal in result { is_worth_asking(habits, start, goal, blackouts) }
+
   var seen = Set<Seating>(), found = List<Seating>()
-  for route in search.explore(habits, start, blackouts) {
+  routes = search.explore(habits, start, blackouts)
+  for at, route in routes {
+    invariant every done in 0..at { seen.has(routes[done].room.seating) }
+    invariant every goal in found { is_worth_asking(habits, start, goal, blackouts) }
+
     seating = route.room.seating
     if seen.has(seating) { continue }
     seen.add(seating)

@@ -30,6 +30,10 @@ pub fn Mystery.jewel_case(self) -> Chair { @old_seating[Int(@thief)] }
 pub fn Mystery.old_chair(self, suspect: Suspect) -> Chair { @old_seating[Int(suspect)] }
 
 pub fn Mystery.stars(self, blackouts: Int) -> Stars {
+  claim (result == most_stars) == (blackouts <= @par)
+  claim (result == 2) == (@par < blackouts <= @par + 2)
+  claim result > 0
+
   if blackouts <= @par { 3 } else if blackouts <= @par + 2 { 2 } else { 1 }
 }
 
