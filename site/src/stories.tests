@@ -1,5 +1,6 @@
 import ./blackout { blackout }
 import ./mystery { longest_par }
+import ./pins
 import ./search
 
 test "each case can be solved in its par, and in no fewer blackouts" {
@@ -30,3 +31,6 @@ test "the first case is forgiving, and chair 1 solves it after any other chair" 
   astray = blackout(story.habits, story.start, :sit(each(0..8)))
   expect blackout(story.habits, astray, :sit(0)).seating == story.old_seating
 }
+
+// Saved moves would mean something else if a puzzle changed.
+test "the written puzzles are as they were" { expect pins.checksum(stories) == 2026319272 }

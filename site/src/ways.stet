@@ -23,6 +23,7 @@ pub spec fn needs_at_least(habits: Habits, start: Room, goal: Seating, blackouts
 
 // It can be done in this many blackouts, and nobody could do it in fewer.
 pub spec fn needs_exactly(habits: Habits, start: Room, goal: Seating, blackouts: Int) -> Bool {
-  needs_at_least(habits, start, goal, blackouts)
-    and any moves: List<Move> { moves.size == blackouts and arrives(habits, start, goal, moves) }
+  needs_at_least(habits, start, goal, blackouts) and any moves: List<Move> {
+    moves.size == blackouts and arrives(habits, start, goal, moves)
+  }
 }
