@@ -163,9 +163,7 @@ pub fn cancel() {
 pub fn replay_latest() { start_replay(@case.rounds.size - 1) }
 
 pub fn undo() {
-  if not @can_look_back { return }
-  moves = @case.moves()
-  advance_to(Inquiry.resume(@case.mystery, moves[..moves.size - 1]))
+  if @can_look_back { advance_to(@case.undone()) }
 }
 
 pub fn start_over() {

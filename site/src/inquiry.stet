@@ -3,6 +3,7 @@ import ./blackout { blackout }
 import ./mystery { Mystery, Stars }
 import ./party { Suspect }
 import ./room { Move, Room }
+import ./ways { needs_exactly, outcome }
 
 pub data Round { before: Room, move: Move, after: Room }
 
@@ -14,13 +15,25 @@ pub type Inquiry { pub readonly mystery: Mystery, pub readonly rounds: List<Roun
       and round.before.setup.allows(round.move)
       and round.after == blackout(@mystery.habits, round.before, round.move)
   }
+  // Play stops once the old seating is back.
+  claim every round in @rounds { round.before.seating != @mystery.old_seating }
 
 pub fn Inquiry.new(mystery: Mystery) -> Inquiry { Inquiry { mystery, rounds: [] } }
 
 // Plays saved moves again, as far as they're legal.
 pub fn Inquiry.resume(mystery: Mystery, moves: [Move]) -> Inquiry {
+  claim result.mystery == mystery
+  claim result.rounds.size <= moves.size and result.moves() == moves[..result.rounds.size]
+
+  // It only leaves a move out if that one couldn't be played.
+  claim if moves.get(result.rounds.size) is some(next) {
+    result.is_solved() or not result.room().setup.allows(next)
+  }
+
   var inquiry = Inquiry(mystery)
-  for move in moves {
+  for played, move in moves {
+    invariant inquiry.mystery == mystery and inquiry.moves() == moves[..played]
+
     if not inquiry.play(move) { break }
   }
 
@@ -34,6 +47,9 @@ pub fn Inquiry.moves(self) -> List<Move> { @rounds.map(round => round.move) }
 pub fn Inquiry.is_solved(self) -> Bool { @room().seating == @mystery.old_seating }
 
 pub fn Inquiry.stars(self) -> Stars {
+  claim (result > 0) == @is_solved()
+  claim if @is_solved() { result == @mystery.stars(@rounds.size) }
+
   if @is_solved() { @mystery.stars(@rounds.size) } else { 0 }
 }
 
@@ -45,10 +61,20 @@ pub fn Inquiry.play(edit self, move: Move) -> Bool {
     @rounds.size == old @rounds.size + 1 and @rounds.last()?.move == move
   }
 
+  claim @mystery == old @mystery and @rounds[..old @rounds.size] == old @rounds
+
   before = @room()
   if @is_solved() or not before.setup.allows(move) { return false }
   @rounds.push(Round { before, move, after: blackout(@mystery.habits, before, move) })
   true
+}
+
+// The case as it was before the latest blackout.
+pub fn Inquiry.undone(self) -> Inquiry {
+  require @rounds.size > 0
+  claim result.mystery == @mystery and result.rounds == @rounds[..@rounds.size - 1]
+
+  Inquiry { mystery: @mystery, rounds: @rounds[..@rounds.size - 1] }
 }
 
 pub fn Inquiry.thief(self) -> Suspect? {
@@ -64,4 +90,31 @@ pub fn Inquiry.thief(self) -> Suspect? {
   }
 
   if @is_solved() { @mystery.thief } else { none }
+}
+
+// A case's moves are all that's saved, and they bring back the very same case.
+pub proof fn resumes_exactly(case: Inquiry) {
+  claim Inquiry.resume(case.mystery, case.moves()) == case
+
+  again = Inquiry.resume(case.mystery, case.moves())
+  prove every i in 0..again.rounds.size { again.rounds[i] == case.rounds[i] }
+}
+
+// The claims about the search speak of `outcome`, and that's what a player really gets.
+pub proof fn follows_its_moves(case: Inquiry) {
+  claim outcome(case.mystery.habits, case.mystery.start, case.moves()) == case.room()
+
+  prove every n in 0..=case.rounds.size {
+    outcome(case.mystery.habits, case.mystery.start, case.moves()[..n])
+      == if n == 0 { case.mystery.start } else { case.rounds[n - 1].after }
+  }
+}
+
+pub proof fn nobody_beats_par(case: Inquiry) {
+  require needs_exactly(
+    case.mystery.habits, case.mystery.start, case.mystery.old_seating, case.mystery.par,
+  )
+  claim if case.is_solved() { case.rounds.size >= case.mystery.par }
+
+  follows_its_moves(case)
 }

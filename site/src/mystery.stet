@@ -1,5 +1,5 @@
 // One case: a dinner to recreate, and what comes to light when it has been.
-import ./party { Habits, Suspect }
+import ./party { Habits, Suspect, suspect_count }
 import ./ring { Chair }
 import ./room { Room, Seating }
 
@@ -38,5 +38,7 @@ pub fn Mystery.stars(self, blackouts: Int) -> Stars {
 }
 
 pub fn Mystery.count_placed(self, room: Room) -> Int {
+  claim (result == suspect_count) == (room.seating == @old_seating)
+
   Suspect.all.count(suspect => room.chair_of(suspect) == @old_chair(suspect))
 }
