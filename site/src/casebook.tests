@@ -23,6 +23,69 @@ test "a solved case leads to the next, and Back returns to its verdict" {
   expect tab.is_visible("It was the Nephew!")
 }
 
+test "the last case leads back to the first" {
+  set_time_limit(120s)
+  tab = open_game("/?case=9999")
+  for _ in 0..4 {
+    for button in ["Hint", "Show me"] { tab.click(button) }
+    lights_out(tab)
+  }
+
+  expect tab.is_visible("It was the Colonel!")
+  tab.click("Next case")
+  expect heading(tab) == "1. The Cold Shoulder" and tab.address() == "/?case=1"
+}
+
+test "each case keeps its own moves, and an undo outlasts a reload" {
+  tab = open_game("/?case=3")
+  for chair in [2, 5, 8] {
+    tab.click("Take chair {chair}")
+    lights_out(tab)
+  }
+
+  tab.visit("/?case=4")
+  lights_out(tab)
+  tab.visit("/?case=3")
+  expect tab.texts(css(".move")) == ["1. Take chair 2", "2. Take chair 5", "3. Take chair 8"]
+  tab.click("Undo")
+  tab.reload()
+  expect tab.texts(css(".move")) == ["1. Take chair 2", "2. Take chair 5"]
+  tab.click("Start over")
+  tab.reload()
+  expect tab.count(css(".move")) == 0
+  tab.visit("/?case=4")
+  expect tab.texts(css(".move")) == ["1. Stay in chair 6"]
+}
+
+test "the casebook lists cold cases by number, each with its own par, and marks the open one" {
+  tab = open_game("/")
+  for number in [14, 13] {
+    tab.visit("/?case={number}")
+    lights_out(tab)
+  }
+
+  tab.click("Casebook")
+  expect tab.texts(css("dialog .name"))[9..]
+    == ["10. The Last Course", "13. The Fuss at Gannet Lodge", "14. The Affair at Much Dithering"]
+  expect tab.texts(css("dialog .par"))
+    == [1, 1, 2, 2, 2, 3, 3, 3, 4, 4, 2, 3].map(par => "par {par}")
+  expect tab.texts(css("[aria-current=page] .name")) == ["13. The Fuss at Gannet Lodge"]
+}
+
+// Browsers already have this text, so it has to go on meaning the same.
+test "moves and stars that were saved on an earlier visit are read" {
+  tab = open_game("/")
+  tab.store(
+    :local,
+    "musical-chairs",
+    `{"latest":3,"files":[[1,{"moves":[],"stars":2}],[3,{"moves":[{"sit":1},{"place":["cat",2]}],"stars":0}]]}`,
+  )
+  tab.visit("/")
+  expect heading(tab) == "3. The Cat Came Back"
+  expect tab.texts(css(".move")) == ["1. Take chair 2", "2. Move the cat to chair 3"]
+  expect stars_in_casebook(tab, 1) == 2 and stars_in_casebook(tab, 3) == 0
+}
+
 test "a half-played case is still there on the next visit" {
   tab = open_game("/?case=3")
   move_prop(tab, "cat", 3)

@@ -1,7 +1,7 @@
 // The numbered cases, and what the browser remembers about each.
 import json { Json }
 import ./cold_cases { cold_case }
-import ./inquiry { Inquiry }
+import ./inquiry { Inquiry, resumes_exactly }
 import ./mystery { Mystery, Stars }
 import ./room { Move }
 import ./stories { stories }
@@ -17,7 +17,16 @@ pub fn mystery_of(number: CaseNumber) -> Mystery {
 
 pub fn parse_number(text: Str) -> CaseNumber? { CaseNumber.of(try text.to_int()) }
 
-pub fn number_after(number: CaseNumber) -> CaseNumber { number % last_case + 1 }
+// The page writes a case's number into its address, and reads it from there.
+pub proof fn reads_back(number: CaseNumber) {
+  claim parse_number("{number}") == number
+}
+
+pub fn number_after(number: CaseNumber) -> CaseNumber {
+  claim result == if number == last_case { 1 } else { number + 1 }
+
+  number % last_case + 1
+}
 
 pub data CaseFile { moves: List<Move> = [], stars: Stars = 0 }
 CaseFile is Json
@@ -27,24 +36,51 @@ Progress is Json
 
 pub fn Progress.stars(self, number: CaseNumber) -> Stars { @files.get(number)?.stars else 0 }
 
+pub fn Progress.moves(self, number: CaseNumber) -> List<Move> { @files.get(number)?.moves else [] }
+
 pub fn Progress.resume(self, number: CaseNumber) -> Inquiry {
-  Inquiry.resume(mystery_of(number), (@files.get(number) else CaseFile {}).moves)
+  claim result.mystery == mystery_of(number)
+
+  // Whichever game of this case had its moves recorded, that's the game that comes back.
+  claim every case: Inquiry {
+    if case.mystery == result.mystery and case.moves() == @moves(number) { result == case }
+  }
+
+  resumed = Inquiry.resume(mystery_of(number), @moves(number))
+  prove every case: Inquiry {
+    if case.mystery == resumed.mystery and case.moves() == @moves(number) { resumed == case }
+  } by { resumes_exactly(case) }
+  resumed
 }
 
 pub fn Progress.record(edit self, number: CaseNumber, moves: List<Move>, earned: Stars) {
   // Stars are never lost, in this case or any other, and those just earned are kept.
   claim every other: CaseNumber { @stars(other) >= old @stars(other) }
-  claim @stars(number) >= earned
+  claim @stars(number) == max(earned, old @stars(number))
+
+  // These moves are kept, and nothing else changes.
+  claim @moves(number) == moves and @latest == old @latest
+  claim every other: CaseNumber { other == number or @files.get(other) == (old @files).get(other) }
 
   @files[number] = CaseFile { moves, stars: max(earned, @stars(number)) }
 }
 
 // The cold cases that have been started, in order.
 pub fn Progress.cold_cases(self) -> List<CaseNumber> {
+  claim every number: CaseNumber {
+    result.has(number) == (number > stories.size and @files.has(number))
+  }
+
+  claim every i in 1..result.size { result[i - 1] < result[i] }
+
   @files.keys().filter(number => number > stories.size).sorted()
 }
 
+// The first that hasn't been started, or the last case if they all have.
 pub fn Progress.unstarted_cold_case(self) -> CaseNumber {
+  claim result > stories.size and (result == last_case or not @files.has(result))
+  claim every number: CaseNumber { if stories.size < number < result { @files.has(number) } }
+
   for number in stories.size + 1..last_case {
     if not @files.has(number) { return number }
   }
