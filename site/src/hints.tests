@@ -4,12 +4,38 @@ import ./stories { stories }
 
 test "following the hints solves each case in par" {
   var case = Inquiry(stories[each(0..stories.size)])
-  for _ in 0..case.mystery.par {
-    move = hint_for(case).move else panic("there's a way")
+  for left in reverse 1..=case.mystery.par {
+    hint = hint_for(case)
+    move = hint.move else panic("there's a way")
+
+    // On the way to par, it counts down, and never says that par is out of reach.
+    expect hint.text.starts_with("You can finish in {left} blackout")
+    if move is :place(prop, _) { expect hint.text.ends_with("Think about the {prop.name}.") }
     expect case.play(move)
   }
 
   expect case.stars() == 3
+}
+
+fn said(blackouts: Int, is_par_lost: Bool, nudge: Nudge) -> Text {
+  wording(Advice { move: :sit(0), blackouts, is_par_lost, nudge })
+}
+
+test said {
+  1, false, :prop(:sherry) => "You can finish in 1 blackout. Think about the sherry."
+  2, false, :prop(:cat)    => "You can finish in 2 blackouts. Think about the cat."
+  3, false, :prop(:trifle) => "You can finish in 3 blackouts. Think about the trifle."
+  4, false, :chair         => "You can finish in 4 blackouts. Think about your own chair."
+  2, false, :nothing       => "You can finish in 2 blackouts. Have you thought of doing nothing?"
+}
+
+test "doing nothing means staying in the present chair" {
+  // In case 8 the detective starts in chair 2, and has now taken chair 1.
+  expect hint_for(Inquiry.resume(stories[7], [:sit(0)])) == Hint {
+    text: "Par is out of reach unless you undo, but you can finish in 4 blackouts."
+      + " Have you thought of doing nothing?",
+    move: Move.sit(0),
+  }
 }
 
 test "a hint says so when there's no short way left" {

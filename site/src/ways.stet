@@ -27,3 +27,30 @@ pub spec fn needs_exactly(habits: Habits, start: Room, goal: Seating, blackouts:
     moves.size == blackouts and arrives(habits, start, goal, moves)
   }
 }
+
+// The first move of a shortest way leaves one blackout fewer to go.
+pub proof fn first_move_helps(habits: Habits, start: Room, goal: Seating, way: [Move]) {
+  require start.seating != goal
+  require arrives(habits, start, goal, way) and needs_at_least(habits, start, goal, way.size)
+  claim way.size > 0 and start.setup.allows(way[0])
+  claim needs_exactly(habits, blackout(habits, start, way[0]), goal, way.size - 1)
+
+  prove way == [way[0]] + way[1..]
+  starts_with(habits, start, way[0], way[1..])
+  next = blackout(habits, start, way[0])
+  prove arrives(habits, next, goal, way[1..])
+  prove every rest: List<Move> {
+    if arrives(habits, next, goal, rest) { rest.size >= way.size - 1 }
+  } by { starts_with(habits, start, way[0], rest) }
+}
+
+// `outcome` takes the last move off a list, and this takes off the first.
+proof fn starts_with(habits: Habits, start: Room, first: Move, rest: [Move]) {
+  claim outcome(habits, start, [first] + rest) == if start.setup.allows(first) {
+    outcome(habits, blackout(habits, start, first), rest)
+  } else {
+    none
+  }
+
+  if rest.size > 0 { starts_with(habits, start, first, rest[..rest.size - 1]) }
+}
