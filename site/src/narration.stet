@@ -23,7 +23,7 @@ fn motive(reason: Reason) -> Text {
   anchor = chair_name(reason.wish.anchor)
   whereabouts = match reason.habit.focus {
     :suspect(other) if other == reason.suspect => "which was {anchor}"
-    :suspect(other) if Int(other) < Int(reason.suspect) => "who has just sat down in {anchor}"
+    :suspect(other) if reason.seated.has(other) => "who has just sat down in {anchor}"
     :suspect(_) => "who is still standing behind {anchor}"
     :prop(_) => "which is at {anchor}"
     :landmark(_) => "which is behind {anchor}"

@@ -1,6 +1,9 @@
+import random
 import ./blackout { blackout }
-import ./party { Habit, Habits, away, suspect_count, toward }
+import ./model
+import ./party { Focus, Habit, Habits, Landmark, Prop, away, suspect_count, toward }
 import ./reasons { explain }
+import ./ring { all_chairs }
 import ./room { Move, Setup }
 
 const start = Room { seating: [0, 1, 2, 3, 4, 5], setup: Setup { detective: 7, props: [2, 4, 6] } }
@@ -49,4 +52,43 @@ test "every reason can be told" (habits: Habits, chair: Chair, suspect: Suspect)
   text = account(reason, blackout(habits, start, :sit(chair)))
   expect text.contains("would be") == not reason.missed.is_empty()
   expect text.contains("comes first") == not reason.tied.is_empty()
+}
+
+fn expect_told_truly(habits: Habits, room: Room, move: Move) {
+  plain = model.play(habits, model.dinner_of(room), move)
+  after = blackout(habits, room, move)
+  expect model.dinner_of(after) == plain.after
+  for rank, suspect in Suspect.all {
+    reason = explain(suspect, habits, room, move)
+    expect headline(reason) == plain.headlines[rank]
+    expect account(reason, after) == plain.accounts[rank]
+  }
+}
+
+test "every habit is told truly of every suspect, after every move" {
+  focuses = Suspect.all.map(suspect => Focus.suspect(suspect))
+    + Prop.all.map(prop => Focus.prop(prop))
+    + Landmark.all.map(landmark => Focus.landmark(landmark))
+    + [Focus.detective]
+  for focus in focuses {
+    for habit in [toward(focus), away(focus)] {
+      for move in start.setup.moves() { expect_told_truly([habit; suspect_count], start, move) }
+    }
+  }
+}
+
+test "any blackout is told word for word as the plain model tells it" (habits: Habits, seed: u32) {
+  var rng = random.new(seed)
+  chairs = rng.sample(all_chairs, 7)
+  places = rng.sample(all_chairs, 3)
+  room = Room {
+    seating: [chairs[0], chairs[1], chairs[2], chairs[3], chairs[4], chairs[5]],
+    setup: Setup { detective: chairs[6], props: [places[0], places[1], places[2]] },
+  }
+
+  expect_told_truly(
+    habits,
+    room,
+    rng.choice(room.setup.moves()) else panic("there's always a move"),
+  )
 }

@@ -18,9 +18,7 @@ pub fn mystery_of(number: CaseNumber) -> Mystery {
 pub fn parse_number(text: Str) -> CaseNumber? { CaseNumber.of(try text.to_int()) }
 
 // The page writes a case's number into its address, and reads it from there.
-pub proof fn reads_back(number: CaseNumber) {
-  claim parse_number("{number}") == number
-}
+pub proof fn reads_back(number: CaseNumber) { claim parse_number("{number}") == number }
 
 pub fn number_after(number: CaseNumber) -> CaseNumber {
   claim result == if number == last_case { 1 } else { number + 1 }
@@ -49,7 +47,10 @@ pub fn Progress.resume(self, number: CaseNumber) -> Inquiry {
   resumed = Inquiry.resume(mystery_of(number), @moves(number))
   prove every case: Inquiry {
     if case.mystery == resumed.mystery and case.moves() == @moves(number) { resumed == case }
-  } by { resumes_exactly(case) }
+  } by {
+    resumes_exactly(case)
+  }
+
   resumed
 }
 
@@ -60,7 +61,9 @@ pub fn Progress.record(edit self, number: CaseNumber, moves: List<Move>, earned:
 
   // These moves are kept, and nothing else changes.
   claim @moves(number) == moves and @latest == old @latest
-  claim every other: CaseNumber { other == number or @files.get(other) == (old @files).get(other) }
+  claim every other: CaseNumber {
+    other == number or @files.get(other) == (old @files).get(other)
+  }
 
   @files[number] = CaseFile { moves, stars: max(earned, @stars(number)) }
 }
@@ -79,7 +82,9 @@ pub fn Progress.cold_cases(self) -> List<CaseNumber> {
 // The first that hasn't been started, or the last case if they all have.
 pub fn Progress.unstarted_cold_case(self) -> CaseNumber {
   claim result > stories.size and (result == last_case or not @files.has(result))
-  claim every number: CaseNumber { if stories.size < number < result { @files.has(number) } }
+  claim every number: CaseNumber {
+    if stories.size < number < result { @files.has(number) }
+  }
 
   for number in stories.size + 1..last_case {
     if not @files.has(number) { return number }

@@ -11,6 +11,8 @@ pub data Reason {
   wish: Wish,
   own: Chair,
   chosen: Chair,
+  // Those who had already sat down.
+  seated: List<Suspect>,
   // The chairs that were left when the suspect's turn came.
   free: List<Chair>,
   // The chairs that would have fitted better.
@@ -42,6 +44,13 @@ pub fn explain(suspect: Suspect, habits: Habits, room: Room, move: Move) -> Reas
   claim result.suspect == suspect and result.habit == habits[rank]
   claim result.own == room.seating[rank] and result.chosen == real.seating[rank]
   claim result.wish == wish_at_turn(rank, habits[rank], real.setup, room.seating, real.seating)
+
+  // Someone who is said to have sat down, or to be standing, was really where the reason says.
+  claim every other: Suspect { result.seated.has(other) == (Int(other) < rank) }
+  claim if result.habit.focus is :suspect(other) {
+    result.wish.anchor
+      == if result.seated.has(other) { real.chair_of(other) } else { room.chair_of(other) }
+  }
 
   // Its lists hold just the chairs that they say they do.
   claim every chair: Chair {
@@ -89,6 +98,7 @@ pub fn explain(suspect: Suspect, habits: Habits, room: Room, move: Move) -> Reas
     wish,
     own: room.seating[turn],
     chosen,
+    seated: Suspect.all.filter(other => Int(other) < turn),
     free,
     missed: all_chairs.filter(chair => wish.prefers(chair, chosen)),
     tied: free.filter(chair => chair != chosen and wish.ties(chair, chosen)),

@@ -106,3 +106,15 @@ test "a replay opens with the move that was made" {
   tab.click("Replay")
   expect tab.has_text(css(".account p"), "Your move was: Take chair 4.")
 }
+
+test "someone who sat down several turns ago isn't said to be standing" {
+  tab = open_game("/?case=6")
+  lights_out(tab)
+  tab.click("Replay")
+  for _ in 0..5 { tab.click("Next") }
+  expect tab.has_text(
+    css(".account p"),
+    "She edges toward the Duchess, who has just sat down in chair 4.",
+  )
+  expect tab.texts(css("[data-person].standing")) == ["Nephew"] and drawn_chair(tab, "duchess") == 4
+}

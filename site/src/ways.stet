@@ -36,21 +36,25 @@ pub proof fn first_move_helps(habits: Habits, start: Room, goal: Seating, way: [
   claim needs_exactly(habits, blackout(habits, start, way[0]), goal, way.size - 1)
 
   prove way == [way[0]] + way[1..]
+
   starts_with(habits, start, way[0], way[1..])
   next = blackout(habits, start, way[0])
   prove arrives(habits, next, goal, way[1..])
   prove every rest: List<Move> {
     if arrives(habits, next, goal, rest) { rest.size >= way.size - 1 }
-  } by { starts_with(habits, start, way[0], rest) }
+  } by {
+    starts_with(habits, start, way[0], rest)
+  }
 }
 
 // `outcome` takes the last move off a list, and this takes off the first.
 proof fn starts_with(habits: Habits, start: Room, first: Move, rest: [Move]) {
-  claim outcome(habits, start, [first] + rest) == if start.setup.allows(first) {
-    outcome(habits, blackout(habits, start, first), rest)
-  } else {
-    none
-  }
+  claim outcome(habits, start, [first] + rest)
+    == if start.setup.allows(first) {
+      outcome(habits, blackout(habits, start, first), rest)
+    } else {
+      none
+    }
 
   if rest.size > 0 { starts_with(habits, start, first, rest[..rest.size - 1]) }
 }

@@ -1,0 +1,124 @@
+// A slow, plain copy of the rules in README.md, and of what a replay should say about them. It
+// shares only types with the game, so that one slip can't change both. Chairs count from 0.
+import ./party { Habit, Habits, Suspect }
+import ./room { Move, Room }
+
+const titles: List<Text> = ["Duchess", "Bishop", "Colonel", "Professor", "Actress", "Nephew"]
+
+pub data Dinner { chairs: List<Int>, detective: Int, objects: List<Int> }
+
+// A blackout, with a headline and an account for each suspect's turn.
+pub data Told { after: Dinner, headlines: List<Text>, accounts: List<Text> }
+
+pub fn dinner_of(room: Room) -> Dinner {
+  Dinner {
+    chairs: room.seating.map(chair => Int(chair)),
+    detective: room.setup.detective,
+    objects: room.setup.props.map(chair => Int(chair)),
+  }
+}
+
+pub fn play(habits: Habits, before: Dinner, move: Move) -> Told {
+  var now = before
+  match move {
+    :sit(chair) => now.detective = chair
+    :place(prop, chair) => now.objects[Int(prop)] = chair
+  }
+
+  // Who is sitting in each chair, by the name that a replay gives them.
+  var sitters = Map<Int, Text>()
+  sitters[now.detective] = "you"
+  var headlines = List<Text>(), accounts = List<Text>()
+  for rank, habit in habits {
+    own = now.chairs[rank]
+    (anchor, motive) = motive_of(rank, habit, now, sitters)
+    sign = if habit.pull == :toward { 1 } else { -1 }
+    round_from_own = List.filled_by(8, steps => (own + steps) % 8)
+    free = round_from_own.filter(chair => not sitters.has(chair))
+    best = free.map(chair => sign * gap(chair, anchor)).min() else panic("no chair is free")
+    equals = free.filter(chair => sign * gap(chair, anchor) == best)
+    better = round_from_own.filter(chair => sign * gap(chair, anchor) < best)
+    chosen = equals[0]
+
+    verb = if chosen == own { "keeps" } else { "takes" }
+    headlines.push("The {titles[rank]} {verb} chair {chosen + 1}")
+    accounts.push(
+      motive + regret(habit, better, sitters) + choice(rank, habit, own, equals, best.abs())
+    )
+    now.chairs[rank] = chosen
+    sitters[chosen] = "the {titles[rank]}"
+  }
+
+  Told { after: now, headlines, accounts }
+}
+
+fn gap(a: Int, b: Int) -> Int { min((a - b + 8) % 8, (b - a + 8) % 8) }
+
+fn is_woman(rank: Int) -> Bool { ["Duchess", "Professor", "Actress"].has(titles[rank]) }
+
+fn their(rank: Int) -> Text {
+  if is_woman(rank) { "her" } else { "his" }
+}
+
+fn motive_of(rank: Int, habit: Habit, now: Dinner, sitters: Map<Int, Text>) -> (Int, Text) {
+  (anchor, about) = match habit.focus {
+    :detective => (now.detective, "you, and you are in")
+    :landmark(:fire) => (7, "the fire, which is behind")
+    :landmark(:window) => (1, "the window, which is behind")
+    :prop(:sherry) => (now.objects[0], "the sherry, which is at")
+    :prop(:cat) => (now.objects[1], "the cat, which is at")
+    :prop(:trifle) => (now.objects[2], "the trifle, which is at")
+    :suspect(other) => (now.chairs[Int(other)], whereabouts(rank, other, sitters))
+  }
+
+  who = if is_woman(rank) { "She" } else { "He" }
+  verb = if habit.pull == :toward { "edges toward" } else { "avoids" }
+  (anchor, "{who} {verb} {about} chair {anchor + 1}.")
+}
+
+fn whereabouts(rank: Int, other: Suspect, sitters: Map<Int, Text>) -> Text {
+  name = "the {titles[Int(other)]}"
+  if Int(other) == rank { return "{their(rank)} last chair, which was" }
+  if sitters.values().has(name) { return "{name}, who has just sat down in" }
+  "{name}, who is still standing behind"
+}
+
+fn regret(habit: Habit, better: [Int], sitters: Map<Int, Text>) -> Text {
+  word = if habit.pull == :toward { "nearer" } else { "farther" }
+  match better {
+    [] => ""
+    [only] if sitters[only] == "you" => " Chair {only + 1} would be {word}, but you have it."
+    [only] => " Chair {only + 1} would be {word}, but {sitters[only]} has it."
+    else => " Chairs {listed(better)} would be {word}, but they’re taken."
+  }
+}
+
+fn choice(rank: Int, habit: Habit, own: Int, equals: [Int], places: Int) -> Text {
+  word = if habit.pull == :toward { "nearest" } else { "farthest" }
+  away = if places == 1 { "1 place away" } else { "{places} places away" }
+  if places == 0 { return " That very chair is free." }
+  if equals is [only] {
+    return " The {word} free chair is {only + 1}, which is {away}."
+  }
+
+  tiebreak = if equals.has(own) {
+    "One of them is {their(rank)} own, and that comes first."
+  } else {
+    "Going clockwise from {their(rank)} own chair {own + 1}, chair {equals[0] + 1} comes first."
+  }
+
+  " The {word} free chairs are {listed(equals)}, each {away}. {tiebreak}"
+}
+
+fn listed(chairs: [Int]) -> Text {
+  var text = ""
+  for i, chair in chairs.sorted() {
+    if i > 0 {
+      text.add(if i == chairs.size - 1 { " and " } else { ", " })
+    }
+
+    text.add("{chair + 1}")
+  }
+
+  text
+}
