@@ -40,6 +40,8 @@ pub fn translate(chair: Chair, radius: Int) -> Text {
 // Returns the count of places that ends at `chair` and is nearest to `from`, so that someone going
 // from the last chair to the first takes one step, and not seven steps back.
 pub fn wind_to(from: Int, chair: Chair) -> Int {
+  claim result.floor_mod(chair_count) == chair and (result - from).abs() <= chair_count / 2
+
   forward = (chair - from).floor_mod(chair_count)
   if forward <= chair_count / 2 { from + forward } else { from + forward - chair_count }
 }
