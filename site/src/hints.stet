@@ -23,6 +23,7 @@ pub fn advice_for(case: Inquiry) -> Advice? {
   spec now = case.room()
 
   claim (result is none) == needs_at_least(habits, now, goal, longest_par + 1)
+  claim never panics
 
   // The count is the fewest that will do from here, and the move brings it down by one.
   claim if result is some(advice) { needs_exactly(habits, now, goal, advice.blackouts) }

@@ -22,6 +22,7 @@ pub fn Inquiry.new(mystery: Mystery) -> Inquiry { Inquiry { mystery, rounds: [] 
 
 // Plays saved moves again, as far as they're legal.
 pub fn Inquiry.resume(mystery: Mystery, moves: [Move]) -> Inquiry {
+  claim never panics
   claim result.mystery == mystery
   claim result.rounds.size <= moves.size and result.moves() == moves[..result.rounds.size]
 
@@ -44,7 +45,12 @@ pub fn Inquiry.room(self) -> Room { @rounds.last()?.after else @mystery.start }
 
 pub fn Inquiry.moves(self) -> List<Move> { @rounds.map(round => round.move) }
 
-pub fn Inquiry.is_solved(self) -> Bool { @room().seating == @mystery.old_seating }
+pub fn Inquiry.is_solved(self) -> Bool {
+  claim result
+    == every suspect: Suspect { @room().chair_of(suspect) == @mystery.old_chair(suspect) }
+
+  @room().seating == @mystery.old_seating
+}
 
 pub fn Inquiry.stars(self) -> Stars {
   claim (result > 0) == @is_solved()

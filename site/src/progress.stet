@@ -32,7 +32,11 @@ CaseFile is Json
 pub data Progress { latest: CaseNumber = 1, files: Map<CaseNumber, CaseFile> = Map() }
 Progress is Json
 
-pub fn Progress.stars(self, number: CaseNumber) -> Stars { @files.get(number)?.stars else 0 }
+pub fn Progress.stars(self, number: CaseNumber) -> Stars {
+  claim result == if @files.has(number) { @files[number].stars } else { 0 }
+
+  @files.get(number)?.stars else 0
+}
 
 pub fn Progress.moves(self, number: CaseNumber) -> List<Move> { @files.get(number)?.moves else [] }
 

@@ -77,6 +77,8 @@ pub fn explain(suspect: Suspect, habits: Habits, room: Room, move: Move) -> Reas
     steps_clockwise(result.own, result.chosen) < steps_clockwise(result.own, chair)
   }
 
+  claim never panics
+
   after = blackout(habits, room, move)
   turn = Int(suspect)
   wish = wish_of(habits[turn], after.setup, places_after(turn, room.seating, after.seating))
