@@ -1,0 +1,221 @@
+// Plays generated sessions on the page and on a plain model, and compares them after each step.
+import test_tabs { BrowserTab, css, wait }
+import ./helpers { drawn_chair, drawn_place, drawn_seating, open_game, prompt }
+import ./model { Dinner }
+import ./party { Prop }
+import ./ring { Chair }
+import ./room { Move }
+import ./stories { stories }
+
+with test_tabs
+
+// Two short cases, so that a session often solves one and comes back to it.
+type Case = Int where it == 1 or it == 3
+
+type Step =
+  | chair(Chair)
+  | prop(Prop)
+  | escape
+  | lights_out
+  | play(Move)
+  | undo
+  | replay
+  | reload
+  | open(Case)
+
+type Steps = List<Step> where it.size <= 14
+
+data Session {
+  number: Int = 1,
+  played: Map<Int, List<Move>> = Map(),
+  best: Map<Int, Int> = Map(),
+  plan: Move? = none,
+  held: Prop? = none,
+  // Reading the picture needs Chromium, which is too slow for hundreds of sessions.
+  reads_picture: Bool,
+}
+
+fn Session.moves(self) -> List<Move> { @played.get(@number) else [] }
+
+fn Session.dinner_after(self, blackouts: Int) -> Dinner {
+  story = stories[@number - 1]
+  var now = model.dinner_of(story.start)
+  for move in @moves()[..blackouts] { now = model.play(story.habits, now, move).after }
+  now
+}
+
+fn Session.dinner(self) -> Dinner { @dinner_after(@moves().size) }
+
+fn Session.count_placed(self) -> Int {
+  [0, 1, 2, 3, 4, 5].count(rank => @dinner().chairs[rank] == stories[@number - 1].old_seating[rank])
+}
+
+fn Session.is_solved(self) -> Bool { @count_placed() == 6 }
+
+fn Session.stars(self) -> Int {
+  if not @is_solved() { return 0 }
+  match @moves().size - stories[@number - 1].par {
+    0 => 3
+    1..=2 => 2
+    else => 1
+  }
+}
+
+fn Session.empty_hands(edit self) {
+  @plan = none
+  @held = none
+}
+
+fn Session.choose_chair(edit self, chair: Chair) {
+  if @is_solved() { return }
+  now = @dinner()
+  prop = @held else {
+    @plan = if chair == now.detective { none } else { Move.sit(chair) }
+    return
+  }
+
+  if now.objects[Int(prop)] == chair {
+    @empty_hands()
+  } else if not now.objects.has(chair) {
+    @plan = Move.place(prop, chair)
+    @held = none
+  }
+}
+
+fn Session.pick_up(edit self, prop: Prop) {
+  if @is_solved() { return }
+  if not (@plan is some(:place(planned, _)) and planned == prop) { @plan = none }
+  @held = prop
+}
+
+fn Session.lights_out(edit self) {
+  if @is_solved() or @held is not none { return }
+  @played[@number] = @moves() + [@plan else Move.sit(Chair(@dinner().detective))]
+  @best[@number] = max(@stars(), @best.get(@number) else 0)
+  @empty_hands()
+}
+
+fn take_step(tab: BrowserTab, edit session: Session, step: Step) {
+  match step {
+    :chair(chair) => {
+      tab.press("{chair + 1}")
+      session.choose_chair(chair)
+    }
+    :prop(prop) => {
+      tab.press(prop.name.first_bytes(1))
+      session.pick_up(prop)
+    }
+    :escape => {
+      tab.press("escape")
+      if session.held is none { session.plan = none } else { session.held = none }
+    }
+    :lights_out => {
+      tab.press("l")
+      wait(4s)
+      session.lights_out()
+    }
+    :play(:sit(chair)) => take_steps(tab, edit session, [:chair(chair), :lights_out])
+    :play(:place(prop, chair)) =>
+      take_steps(tab, edit session, [:prop(prop), :chair(chair), :lights_out])
+    :undo => {
+      tab.press("u")
+      if session.moves().is_empty() { return }
+      _ = session.played[session.number].pop()
+      session.empty_hands()
+    }
+    :replay => {
+      tab.press("r")
+      if session.moves().is_empty() { return }
+      expect_replay(tab, session)
+      session.held = none
+    }
+    :reload => {
+      tab.reload()
+      session.empty_hands()
+    }
+    :open(number) => {
+      if number == session.number { return }
+      tab.click("Casebook")
+      tab.click(css("dialog li a[href$='case={number}']"))
+      session.number = number
+      session.empty_hands()
+    }
+  }
+}
+
+fn take_steps(tab: BrowserTab, edit session: Session, steps: [Step]) {
+  for step in steps {
+    take_step(tab, edit session, step)
+    expect_same(tab, session)
+  }
+}
+
+fn expect_replay(tab: BrowserTab, session: Session) {
+  last = session.moves().size - 1
+  habits = stories[session.number - 1].habits
+  told = model.play(habits, session.dinner_after(last), session.moves()[last])
+  for rank in 0..6 {
+    tab.press("right")
+    expect tab.texts(css(".account h3, .account p")) == [told.headlines[rank], told.accounts[rank]]
+  }
+
+  tab.press("right")
+}
+
+fn expect_same(tab: BrowserTab, session: Session) {
+  var shown = session.dinner()
+  if session.plan is some(:sit(chair)) { shown.detective = chair }
+  if session.plan is some(:place(prop, chair)) { shown.objects[Int(prop)] = chair }
+  if session.reads_picture {
+    expect drawn_seating(tab) == shown.chairs.map(chair => chair + 1)
+    expect drawn_chair(tab, "detective") == shown.detective + 1
+    expect Prop.all.map(prop => drawn_place(tab, prop.name) - 1) == shown.objects
+  }
+
+  goal = stories[session.number - 1].old_seating
+  expect tab.texts(css(".suspect .sr-only")) == List.filled_by(
+    6,
+    rank => "In chair {shown.chairs[rank] + 1}, and belongs in chair {goal[rank] + 1}.",
+  )
+  for i, prop in Prop.all {
+    expect tab.is_visible("The {prop.name}, at chair {shown.objects[i] + 1}")
+  }
+
+  expect (prompt(tab) == "Your plan: Take chair {shown.detective + 1}.")
+    == (session.plan is some(:sit(_)))
+  expect tab.count(css(".move")) == session.moves().size
+  expect tab.count(css(".chairs.right")) == session.count_placed()
+  expect tab.count(css(".verdict")) == if session.is_solved() { 1 } else { 0 }
+  expect tab.count(css(".score .earned")) == session.stars()
+  expect prompt(tab).starts_with("Choose an empty place") == (session.held is not none)
+}
+
+fn play_session(steps: [Step], reads_picture: Bool = false) -> Session {
+  tab = open_game("/")
+  var session = Session { reads_picture }
+  take_steps(tab, edit session, steps)
+  tab.click("Casebook")
+  for number in [1, 3] {
+    earned = tab.count(css("dialog li a[href$='case={number}'] .earned"))
+    expect earned == (session.best.get(number) else 0)
+  }
+
+  session
+}
+
+test "the page agrees with a plain model, whatever the player does" (steps: Steps) {
+  set_time_limit(120s)
+  _ = play_session(steps)
+}
+
+// Generated sessions are mostly short, so this one makes sure of the later stages.
+test "the page agrees with the model through two cases, with undos, replays and reloads" {
+  set_time_limit(120s)
+  steps: List<Step> = [
+    :play(:sit(3)), :play(:place(:trifle, 4)), :prop(:cat), :replay, :undo, :play(:sit(0)), :replay,
+    :chair(5), :lights_out, :open(3), :play(:sit(0)), :chair(6), :reload, :play(:place(:cat, 2)),
+    :undo, :lights_out, :open(1), :undo, :prop(:sherry), :chair(4), :escape, :undo, :open(3),
+  ]
+  session = play_session(steps, reads_picture: true)
+  expect session.best[1] == 2 and session.best[3] == 3
+}
