@@ -23,6 +23,20 @@ test "each suspect is thinking of what their habit is about, struck through if t
   expect thoughts == ["no colonel", "trifle", "sherry", "cat", "you", "actress"]
 }
 
+test "a suspect has the same portrait at the table, on their plate and in the list" {
+  tab = open_game("/")
+  for rank, color in ["#8a4fb8", "#d9a521", "#cc3d33", "#1f9483", "#ec6fa3", "#3f7fd6"] {
+    name = suspects[rank]
+    for place in [
+      "[data-person={name}] .figure > g",
+      "[data-owner={name}] [clip-path] > g > g",
+      ".suspect:nth-child({rank + 1}) .face > g",
+    ] {
+      expect tab.count(css("{place} > [fill='{color}']:first-child")) == 1
+    }
+  }
+}
+
 // The chair that each suspect's row says they're in, or belong in.
 fn listed_chairs(tab: BrowserTab, belonging: Bool) -> List<Int> {
   tab.texts(css(".chairs")).map(text => {

@@ -86,6 +86,13 @@ test "moves and stars that were saved on an earlier visit are read" {
   expect stars_in_casebook(tab, 1) == 2 and stars_in_casebook(tab, 3) == 0
 }
 
+test "a visit opens the case that was opened last, even if it's an earlier one" {
+  tab = open_game("/?case=5")
+  tab.visit("/?case=2")
+  tab.visit("/")
+  expect heading(tab) == "2. A Small Sherry" and tab.address() == "/?case=2"
+}
+
 test "a half-played case is still there on the next visit" {
   tab = open_game("/?case=3")
   move_prop(tab, "cat", 3)

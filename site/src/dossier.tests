@@ -30,3 +30,20 @@ test "ticks appear when the lights come back, in the list and on the plates" {
   lights_out(tab)
   expect tab.texts(css(".tally")) == ["2 blackouts · par 1"]
 }
+
+test "each row's badge shows what that habit is about" {
+  tab = open_game("/")
+  badges = [1, 2, 3, 4, 5, 6].filter_map(
+    row => tab.attribute(css(".suspect:nth-child({row}) [data-about]"), "data-about")
+  )
+  expect badges == ["you", "sherry", "window", "cat", "fire", "trifle"]
+}
+
+test "a case opens with its brief, which doesn't give the thief away" {
+  tab = open_game("/")
+  expect tab.texts(css("section.brief > p")) == [
+    "The Duchess can’t abide detectives, and belongs in chair 5."
+      + " Where would you have to sit to drive her there?",
+  ]
+  expect not tab.screen().contains("pawn") and tab.count(css(".jewel-case")) == 0
+}

@@ -22,6 +22,16 @@ test "keys do nothing in the dark" {
   expect prompt(tab).starts_with("4 of 6 in place.") and tab.count(css(".hint")) == 0
 }
 
+test "in the dark, keys can't undo or replay an earlier blackout either" {
+  tab = open_game("/")
+  for key in ["4", "l"] { tab.press(key) }
+  wait(4s)
+  for key in ["5", "l", each("r", "u")] { tab.press(key) }
+  expect prompt(tab) == "Chairs scrape in the dark…" and tab.count(css(".move")) == 1
+  wait(4s)
+  expect tab.texts(css(".move")) == ["1. Take chair 4", "2. Take chair 5"]
+}
+
 test "an object stays in the hand if its place is taken, and Escape backs out a step at a time" {
   tab = open_game("/")
   for key in ["c", "4", "c", "7", "l"] { tab.press(key) }

@@ -59,6 +59,7 @@ test "an arrow goes clockwise from the suspect's own chair to the one that wins 
   for _ in 0..3 { tab.click("Next") }
   expect tab.texts(css(".account h3")) == ["The Colonel takes chair 5"]
   expect tab.attribute(css(".shaft"), "d") == "M160 160 A226 226 0 0 1 0 226"
+  expect tab.attribute(css(".shaft + path"), "transform") == "rotate(180) translate(0 -226)"
 }
 
 test "the notebook lists each move, and replays an earlier one without changing the case" {
@@ -117,4 +118,13 @@ test "someone who sat down several turns ago isn't said to be standing" {
     "She edges toward the Duchess, who has just sat down in chair 4.",
   )
   expect tab.texts(css("[data-person].standing")) == ["Nephew"] and drawn_chair(tab, "duchess") == 4
+}
+
+test "a replay says which blackout it is, and how many have sat down" {
+  tab = after_taking_chair(4)
+  lights_out(tab)
+  tab.click("Replay blackout 1")
+  for _ in 0..2 { tab.click("Next") }
+  expect tab.texts(css(".desk .caption span"))
+    == ["Blackout 1, with the lights on", "2 of 6 seated"]
 }

@@ -15,6 +15,10 @@ test "the thief is revealed beside the jewel case, and only at the end" {
   // Chair 3 is straight to the right of the table's center.
   expect drawn_chair(tab, "nephew") == 3
   expect (tab.attribute(css(".jewel-case"), "style") else "").contains("translate(170px, 0px)")
+  expect tab.attribute(css("#spotlight"), "cx") == "246"
+  expect tab.attribute(css("#spotlight"), "cy") == "0"
+  expect tab.texts(css(".verdict blockquote"))
+    == ["“I only meant to pawn it until Thursday. The horse was a certainty.”"]
   expect tab.is_disabled("Take chair 4")
 }
 
@@ -31,6 +35,7 @@ test "each extra blackout is counted, and costs stars" {
   lights_out(tab)
   expect tab.has_text(css(".score"), "Solved in {ending}")
   expect tab.count(css(".score .earned")) == stars
+  expect tab.attribute(css(".score .stars"), "aria-label") == "{stars} of 3 stars"
   tab.click("Play again")
   expect tab.texts(css(".tally")) == ["0 blackouts · par 1"]
 }
