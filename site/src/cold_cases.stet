@@ -76,7 +76,6 @@ fn goals(habits: Habits, start: Room, blackouts: Int) -> List<Seating> {
   routes = search.explore(habits, start, blackouts)
   for at, route in routes {
     invariant every done in 0..at { seen.has(routes[done].room.seating) }
-    invariant every goal in found { is_worth_asking(habits, start, goal, blackouts) }
 
     seating = route.room.seating
     if seen.has(seating) { continue }

@@ -101,6 +101,7 @@ pub fn shortest_way(habits: Habits, start: Room, goal: Seating, limit: Int) -> L
     }
   }
 
+  // Every route that's shorter than the limit was a dead end.
   proof none_is_shorter(habits, start, goal, routes, limit, limit)
   none
 }

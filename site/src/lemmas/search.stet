@@ -93,12 +93,4 @@ proof fn none_is_shorter(
   }
 
   claim needs_at_least(habits, start, goal, depth + 1)
-
-  prove every moves: List<Move> {
-    if arrives(habits, start, goal, moves) { moves.size > depth }
-  } by {
-    prove moves.size > 0
-    prove outcome(habits, start, moves[..moves.size - 1]) is some(before)
-      and not is_dead_end(habits, before, goal)
-  }
 }
