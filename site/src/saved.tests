@@ -1,6 +1,8 @@
 // Every tab shares what's saved, so these play in two at once.
-import test_tabs { BrowserTab, css }
-import ./helpers { lights_out, open_game }
+import test_tabs { BrowserTab, css, wait }
+import ./helpers { lights_out, open_game, prompt }
+import ./ring { Chair }
+import ./stories { stories }
 
 with test_tabs
 
@@ -16,4 +18,143 @@ test "a tab that was left open doesn't erase the moves that were made in another
   other.reload()
   expect other.texts(css(".move"))
     == ["1. Take chair 2", "2. Take chair 3", "3. Take chair 4", "4. Take chair 5"]
+}
+
+// Taking chairs never solves these two, so the model needs none of the rules of a blackout.
+type Case = Int where it == 9 or it == 10
+
+type Side = left | right
+
+// `lights_out` only starts a blackout, so that more can happen before `wait` ends it.
+type Step = play(Chair) | plan(Chair) | lights_out | wait | undo | start_over | reload | open(Case)
+
+type Steps = List<(Side, Step)> where it.size <= 8
+
+data Viewer { number: Int = 9, plan: Int? = none }
+
+// A case has one list of moves, however many tabs show it.
+data Model {
+  chairs_taken: Map<Int, List<Int>> = Map(),
+  viewers: [Viewer; 2] = [Viewer {}, Viewer {}],
+  // The earliest blackout comes first.
+  in_the_dark: List<Side> = [],
+}
+
+fn Model.chairs(self, side: Side) -> List<Int> {
+  @chairs_taken.get(@viewers[Int(side)].number) else []
+}
+
+fn Model.detective(self, side: Side) -> Int {
+  @chairs(side).last() else stories[@viewers[Int(side)].number - 1].start.setup.detective
+}
+
+fn Model.show_afresh(edit self, side: Side, number: Int) {
+  @viewers[Int(side)] = Viewer { number }
+  @in_the_dark.retain(other => other != side)
+}
+
+// What any tab had begun in this case was meant for a room that has now changed.
+fn Model.change_case(edit self, side: Side, chairs: List<Int>) {
+  number = copy @viewers[Int(side)].number
+  @chairs_taken[number] = chairs
+  for other in Side.all {
+    if @viewers[Int(other)].number == number { @show_afresh(other, number) }
+  }
+}
+
+fn take_step(tabs: [BrowserTab], edit model: Model, side: Side, step: Step) {
+  tab = tabs[Int(side)]
+  is_lit = not model.in_the_dark.has(side)
+  chairs = model.chairs(side)
+  match step {
+    :play(chair) => for part in [Step.plan(chair), Step.lights_out, Step.wait] {
+      take_step(tabs, edit model, side, part)
+    }
+    :plan(chair) => {
+      tab.press("{chair + 1}")
+      plan: Int? = if chair == model.detective(side) { none } else { chair }
+      if is_lit { model.viewers[Int(side)].plan = plan }
+    }
+    :lights_out => {
+      tab.press("l")
+      wait(50ms)
+      if is_lit { model.in_the_dark.push(side) }
+    }
+    :wait => {
+      wait(4s)
+      while not model.in_the_dark.is_empty() {
+        first = copy model.in_the_dark[0]
+        chair = model.viewers[Int(first)].plan else model.detective(first)
+        model.change_case(first, model.chairs(first) + [chair])
+      }
+    }
+    :undo => {
+      tab.press("u")
+      if is_lit and not chairs.is_empty() { model.change_case(side, chairs[..chairs.size - 1]) }
+    }
+    :start_over => if is_lit and not chairs.is_empty() {
+      tab.click("Start over")
+      model.change_case(side, [])
+    }
+    :reload => {
+      tab.reload()
+      model.show_afresh(side, copy model.viewers[Int(side)].number)
+    }
+    :open(number) => {
+      tab.click("Casebook")
+      tab.click(css("dialog li a[href$='case={number}']"))
+      if number != model.viewers[Int(side)].number { model.show_afresh(side, number) }
+    }
+  }
+
+  for shown in Side.all { expect_same(tabs[Int(shown)], model, shown) }
+}
+
+fn expect_same(tab: BrowserTab, model: Model, side: Side) {
+  listed = tab.texts(css(".move")).map(move => move.cut_last(' ').1?.to_int())
+  expect listed == model.chairs(side).map(chair => some(chair + 1))
+  if model.in_the_dark.has(side) {
+    expect prompt(tab) == "Chairs scrape in the dark…"
+  } else if model.viewers[Int(side)].plan is some(chair) {
+    expect prompt(tab) == "Your plan: Take chair {chair + 1}."
+  } else {
+    expect prompt(tab).contains("move one object") or prompt(tab).contains("stay put")
+  }
+}
+
+fn play_in_two_tabs(steps: [(Side, Step)]) -> Model {
+  tabs = [open_game("/?case=9"), open_game("/?case=9")]
+  var model = Model {}
+  for turn in steps { take_step(tabs, edit model, turn.0, turn.1) }
+
+  // What the tabs show is also what's saved.
+  take_step(tabs, edit model, :left, :wait)
+  for side in Side.all { take_step(tabs, edit model, side, :reload) }
+  model
+}
+
+test "two tabs share one game of each case, whatever is done in them" (steps: Steps) {
+  set_time_limit(120s)
+  _ = play_in_two_tabs(steps)
+}
+
+test "of two blackouts at once in one case, the first counts and the second is called off" {
+  model = play_in_two_tabs([
+    (:left, :plan(1)), (:right, :plan(2)), (:right, :lights_out), (:left, :lights_out),
+  ])
+  expect model.chairs_taken[9] == [2]
+}
+
+test "an undo in one tab isn't brought back by a blackout that was under way in another" {
+  model =
+    play_in_two_tabs([(:left, :play(1)), (:left, :play(2)), (:left, :lights_out), (:right, :undo)])
+  expect model.chairs_taken[9] == [1]
+}
+
+test "play in another case leaves this tab's plan and blackout alone" {
+  model = play_in_two_tabs([
+    (:left, :plan(1)), (:right, :open(10)), (:right, :play(2)), (:right, :lights_out),
+    (:left, :lights_out),
+  ])
+  expect model.chairs_taken[9] == [1] and model.chairs_taken[10] == [2, 2]
 }
