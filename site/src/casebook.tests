@@ -107,11 +107,13 @@ test "a worse score doesn't replace a better one, even from another tab" {
   (tab, other) = (open_game("/"), open_game("/"))
   lights_out(other)
   expect stars_in_casebook(tab, 1) == 0
-  for each_tab in [tab, other] {
-    each_tab.click("Take chair 1")
-    lights_out(each_tab)
-  }
-
+  tab.click("Start over")
+  tab.click("Take chair 1")
+  lights_out(tab)
+  other.click("Play again")
+  lights_out(other)
+  other.click("Take chair 1")
+  lights_out(other)
   expect other.count(css(".score .earned")) == 2
   other.click("Play again")
   expect stars_in_casebook(tab, 1) == 3 and stars_in_casebook(other, 2) == 0

@@ -17,6 +17,7 @@ pub type Phase =
   | replay(number: Int, round: Round, seated: Int)
 
 live number_in_address = progress.parse_number(router.query("case") else "")
+live saved_moves = saved.so_far.moves(@number)
 
 pub var number: CaseNumber = @number_in_address else saved.so_far.latest
 pub var case = saved.so_far.resume(@number)
@@ -58,9 +59,15 @@ task follow_address {
   wanted = @number_in_address else return router.replace("?case={@number}")
   saved.note_opened(wanted)
   if wanted == @number { return }
-  lights_out.stop()
   @number = wanted
-  show(saved.so_far.resume(wanted))
+  show_saved()
+}
+
+// Another tab may play the same case. This one keeps up, or its next save would erase those moves.
+task follow_saved_moves {
+  restart on @saved_moves
+
+  if @saved_moves != @case.moves() { show_saved() }
 }
 
 // Puts down whatever is held in front of this chair, or else takes the chair.
@@ -173,6 +180,12 @@ pub fn start_over() {
 fn advance_to(take next: Inquiry) {
   saved.record(@number, next)
   show(next)
+}
+
+// A blackout that's under way is called off, since it began from some other room.
+fn show_saved() {
+  lights_out.stop()
+  show(saved.so_far.resume(@number))
 }
 
 fn show(take next: Inquiry) {

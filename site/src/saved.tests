@@ -1,7 +1,9 @@
 // Every tab shares what's saved, so these play in two at once.
+import json
 import test_tabs { BrowserTab, css, wait }
 import ./helpers { lights_out, open_game, prompt }
 import ./ring { Chair }
+import ./room { Move }
 import ./stories { stories }
 
 with test_tabs
@@ -127,15 +129,26 @@ fn play_in_two_tabs(steps: [(Side, Step)]) -> Model {
   var model = Model {}
   for turn in steps { take_step(tabs, edit model, turn.0, turn.1) }
 
-  // What the tabs show is also what's saved.
   take_step(tabs, edit model, :left, :wait)
-  for side in Side.all { take_step(tabs, edit model, side, :reload) }
+
+  // What the tabs show is also what's saved. Reloading them to find out would be much slower.
+  text = tabs[0].stored(:local, "musical-chairs") else panic("nothing is saved")
+  kept = json.decode<Progress>(text)
+  for number, chairs in model.chairs_taken {
+    expect kept.moves(CaseNumber(number)) == chairs.map(chair => Move.sit(Chair(chair)))
+  }
+
   model
 }
 
 test "two tabs share one game of each case, whatever is done in them" (steps: Steps) {
   set_time_limit(120s)
   _ = play_in_two_tabs(steps)
+}
+
+test "a blackout in one tab shows in the other, and is still there after a reload" {
+  model = play_in_two_tabs([(:right, :lights_out), (:right, :wait), (:left, :reload)])
+  expect model.chairs_taken[9] == [0]
 }
 
 test "of two blackouts at once in one case, the first counts and the second is called off" {
