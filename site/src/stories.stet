@@ -93,8 +93,8 @@ pub const stories: List<Mystery> = [
   },
   Mystery {
     title: "The Prodigal Nephew",
-    brief: "The Nephew wants a loan, and his aunt knows it. He chooses last, so he has to be"
-      + " put in place a blackout early.",
+    brief: "The Nephew wants a loan, and his aunt knows it. He chooses last, so seat him a"
+      + " blackout early where he’ll drive her to chair 7.",
     habits: [
       away(:suspect(:nephew)), toward(:prop(:cat)), away(:suspect(:professor)),
       toward(:prop(:trifle)), toward(:detective), toward(:prop(:sherry)),

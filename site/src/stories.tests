@@ -112,9 +112,10 @@ test "in the sixth case, the last two follow their betters, if their chairs are 
 }
 
 test "the Nephew has to be where the seventh brief says, before the last blackout" {
-  story = story_that_says("he has to be put in place a blackout early")
+  story = story_that_says("seat him a blackout early where he’ll drive her to chair 7")
+  expect story.old_chair(:duchess) == 6 and story.habits[0] == away(:suspect(:nephew))
   for game in best_games(story) {
-    expect game.rounds[story.par - 1].before.chair_of(:nephew) == story.old_chair(:nephew)
+    expect distance(game.rounds[story.par - 1].before.chair_of(:nephew), 6) == 4
   }
 }
 
