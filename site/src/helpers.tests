@@ -26,6 +26,16 @@ pub fn lights_out(tab: BrowserTab) {
   wait(4s)
 }
 
+pub fn take_chair(tab: BrowserTab, chair: Int) {
+  tab.click("Take chair {chair}")
+  lights_out(tab)
+}
+
+pub fn open_case(tab: BrowserTab, number: Int) {
+  tab.click("Casebook")
+  tab.click(css("dialog li a[href$='case={number}']"))
+}
+
 pub fn move_prop(tab: BrowserTab, prop: Str, chair: Int) {
   tab.click("The {prop}, at chair {drawn_place(tab, prop)}")
   tab.click("Put the {prop} at chair {chair}")

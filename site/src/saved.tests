@@ -1,17 +1,12 @@
 // Every tab shares what's saved, so these play in two at once.
 import json
 import test_tabs { BrowserTab, css, wait }
-import ./helpers { lights_out, open_game, prompt }
+import ./helpers { open_game, prompt, take_chair }
 import ./ring { Chair }
 import ./room { Move }
 import ./stories { stories }
 
 with test_tabs
-
-fn take_chair(tab: BrowserTab, chair: Int) {
-  tab.click("Take chair {chair}")
-  lights_out(tab)
-}
 
 test "a tab that was left open doesn't erase the moves that were made in another" {
   (forgotten, other) = (open_game("/?case=9"), open_game("/?case=9"))

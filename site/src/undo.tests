@@ -1,0 +1,50 @@
+// Undo brings back the blackouts that Start over or Play again erased.
+import test_tabs { css }
+import ./helpers { drawn_seating, lights_out, move_prop, open_case, open_game, prompt, take_chair }
+
+with test_tabs
+
+test "Play again can be undone after a reload, and Undo then goes back a blackout at a time" {
+  tab = open_game("/?case=3")
+  take_chair(tab, 1)
+  move_prop(tab, "cat", 3)
+  lights_out(tab)
+  expect tab.is_visible("It was the Professor!")
+  tab.click("Play again")
+  expect drawn_seating(tab) == [1, 8, 7, 3, 2, 5]
+  expect prompt(tab) == "Started over. Undo brings back 2 blackouts."
+  expect tab.is_disabled("Replay") and tab.is_disabled("Start over")
+  tab.reload()
+  tab.click("Undo")
+  expect tab.texts(css(".move")) == ["1. Take chair 1", "2. Move the cat to chair 3"]
+  expect tab.is_visible("It was the Professor!") and tab.count(css(".score .earned")) == 3
+  tab.press("u")
+  expect tab.texts(css(".move")) == ["1. Take chair 1"] and drawn_seating(tab) == [8, 5, 2, 3, 4, 6]
+}
+
+test "the next blackout ends the offer, even if it's then undone" {
+  tab = open_game("/?case=9")
+  for chair in [2, 3, 4] { take_chair(tab, chair) }
+  tab.click("Start over")
+  expect prompt(tab) == "Started over. Undo brings back 3 blackouts."
+  take_chair(tab, 2)
+  tab.click("Undo")
+  expect tab.count(css(".move")) == 0 and drawn_seating(tab) == [4, 3, 8, 2, 5, 7]
+  expect tab.is_disabled("Undo")
+  expect prompt(tab) == "Take any chair, or move one object on the table."
+}
+
+test "the offer belongs to the case, and every tab on it has it" {
+  (first, second) = (open_game("/?case=9"), open_game("/?case=9"))
+  take_chair(first, 2)
+  first.click("Start over")
+  open_case(first, 4)
+  expect first.is_disabled("Undo")
+  expect prompt(second) == "Started over. Undo brings back 1 blackout."
+  second.click("Undo")
+  open_case(first, 9)
+  for tab in [first, second] {
+    expect tab.texts(css(".move")) == ["1. Take chair 2"]
+    expect drawn_seating(tab) == [8, 1, 3, 6, 7, 5]
+  }
+}
