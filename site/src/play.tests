@@ -1,6 +1,6 @@
 // Plays generated sessions on the page and on a plain model, and compares them after each step.
 import test_tabs { BrowserTab, css, wait }
-import ./helpers { drawn_chair, drawn_place, drawn_seating, open_game, prompt }
+import ./helpers { drawn_chair, drawn_place, drawn_seating, open_case, open_game, prompt }
 import ./model { Dinner }
 import ./party { Prop }
 import ./ring { Chair }
@@ -19,6 +19,7 @@ type Step =
   | lights_out
   | play(Move)
   | undo
+  | start_over
   | replay
   | reload
   | open(Case)
@@ -28,6 +29,7 @@ type Steps = List<Step> where it.size <= 14
 data Session {
   number: Int = 1,
   played: Map<Int, List<Move>> = Map(),
+  erased: Map<Int, List<Move>> = Map(),
   best: Map<Int, Int> = Map(),
   plan: Move? = none,
   held: Prop? = none,
@@ -36,6 +38,8 @@ data Session {
 }
 
 fn Session.moves(self) -> List<Move> { @played.get(@number) else [] }
+
+fn Session.on_offer(self) -> List<Move> { @erased.get(@number) else [] }
 
 fn Session.dinner_after(self, blackouts: Int) -> Dinner {
   story = stories[@number - 1]
@@ -91,7 +95,25 @@ fn Session.pick_up(edit self, prop: Prop) {
 fn Session.lights_out(edit self) {
   if @is_solved() or @held is not none { return }
   @played[@number] = @moves() + [@plan else Move.sit(Chair(@dinner().detective))]
+  @erased[@number] = []
   @best[@number] = max(@stars(), @best.get(@number) else 0)
+  @empty_hands()
+}
+
+fn Session.undo(edit self) {
+  if not @on_offer().is_empty() {
+    @played[@number] = @on_offer()
+    @erased[@number] = []
+    @empty_hands()
+  } else if not @moves().is_empty() {
+    _ = @played[@number].pop()
+    @empty_hands()
+  }
+}
+
+fn Session.start_over(edit self) {
+  @erased[@number] = @moves()
+  @played[@number] = []
   @empty_hands()
 }
 
@@ -119,9 +141,11 @@ fn take_step(tab: BrowserTab, edit session: Session, step: Step) {
       take_steps(tab, edit session, [:prop(prop), :chair(chair), :lights_out])
     :undo => {
       tab.press("u")
-      if session.moves().is_empty() { return }
-      _ = session.played[session.number].pop()
-      session.empty_hands()
+      session.undo()
+    }
+    :start_over => if not session.moves().is_empty() {
+      tab.click(if session.is_solved() { "Play again" } else { "Start over" })
+      session.start_over()
     }
     :replay => {
       tab.press("r")
@@ -135,8 +159,7 @@ fn take_step(tab: BrowserTab, edit session: Session, step: Step) {
     }
     :open(number) => {
       if number == session.number { return }
-      tab.click("Casebook")
-      tab.click(css("dialog li a[href$='case={number}']"))
+      open_case(tab, number)
       session.number = number
       session.empty_hands()
     }
@@ -188,6 +211,9 @@ fn expect_same(tab: BrowserTab, session: Session) {
   expect tab.count(css(".verdict")) == if session.is_solved() { 1 } else { 0 }
   expect tab.count(css(".score .earned")) == session.stars()
   expect prompt(tab).starts_with("Choose an empty place") == (session.held is not none)
+  expect prompt(tab)
+      .starts_with("Started over. Undo brings back {session.on_offer().size} blackout")
+    == (not session.on_offer().is_empty() and session.plan is none and session.held is none)
 }
 
 fn play_session(steps: [Step], reads_picture: Bool = false) -> Session {
@@ -218,4 +244,14 @@ test "the page agrees with the model through two cases, with undos, replays and 
   ]
   session = play_session(steps, reads_picture: true)
   expect session.best[1] == 2 and session.best[3] == 3
+}
+
+test "the page agrees with the model when two cases are started over, and brought back" {
+  set_time_limit(120s)
+  session = play_session([
+    :lights_out, :play(:sit(0)), :start_over, :open(3), :play(:sit(4)), :start_over, :prop(:cat),
+    :chair(2), :escape, :replay, :open(1), :chair(5), :undo, :undo, :start_over, :reload, :undo,
+    :undo, :undo, :open(3), :play(:sit(5)), :start_over, :undo,
+  ])
+  expect session.played[1] == [] and session.played[3] == [Move.sit(5)] and session.best[1] == 2
 }

@@ -1,7 +1,7 @@
 // Every tab shares what's saved, so these play in two at once.
 import json
 import test_tabs { BrowserTab, css, wait }
-import ./helpers { open_game, prompt, take_chair }
+import ./helpers { open_case, open_game, prompt, take_chair }
 import ./ring { Chair }
 import ./room { Move }
 import ./stories { stories }
@@ -32,6 +32,7 @@ data Viewer { number: Int = 9, plan: Int? = none }
 // A case has one list of moves, however many tabs show it.
 data Model {
   chairs_taken: Map<Int, List<Int>> = Map(),
+  chairs_erased: Map<Int, List<Int>> = Map(),
   viewers: [Viewer; 2] = [Viewer {}, Viewer {}],
   // The earliest blackout comes first.
   in_the_dark: List<Side> = [],
@@ -39,6 +40,10 @@ data Model {
 
 fn Model.chairs(self, side: Side) -> List<Int> {
   @chairs_taken.get(@viewers[Int(side)].number) else []
+}
+
+fn Model.on_offer(self, side: Side) -> List<Int> {
+  @chairs_erased.get(@viewers[Int(side)].number) else []
 }
 
 fn Model.detective(self, side: Side) -> Int {
@@ -51,9 +56,10 @@ fn Model.show_afresh(edit self, side: Side, number: Int) {
 }
 
 // What any tab had begun in this case was meant for a room that has now changed.
-fn Model.change_case(edit self, side: Side, chairs: List<Int>) {
+fn Model.change_case(edit self, side: Side, chairs: List<Int>, erased: List<Int> = []) {
   number = copy @viewers[Int(side)].number
   @chairs_taken[number] = chairs
+  @chairs_erased[number] = erased
   for other in Side.all {
     if @viewers[Int(other)].number == number { @show_afresh(other, number) }
   }
@@ -87,19 +93,22 @@ fn take_step(tabs: [BrowserTab], edit model: Model, side: Side, step: Step) {
     }
     :undo => {
       tab.press("u")
-      if is_lit and not chairs.is_empty() { model.change_case(side, chairs[..chairs.size - 1]) }
+      if is_lit and not model.on_offer(side).is_empty() {
+        model.change_case(side, model.on_offer(side))
+      } else if is_lit and not chairs.is_empty() {
+        model.change_case(side, chairs[..chairs.size - 1])
+      }
     }
     :start_over => if is_lit and not chairs.is_empty() {
       tab.click("Start over")
-      model.change_case(side, [])
+      model.change_case(side, [], erased: chairs)
     }
     :reload => {
       tab.reload()
       model.show_afresh(side, copy model.viewers[Int(side)].number)
     }
     :open(number) => {
-      tab.click("Casebook")
-      tab.click(css("dialog li a[href$='case={number}']"))
+      open_case(tab, number)
       if number != model.viewers[Int(side)].number { model.show_afresh(side, number) }
     }
   }
@@ -114,6 +123,8 @@ fn expect_same(tab: BrowserTab, model: Model, side: Side) {
     expect prompt(tab) == "Chairs scrape in the dark…"
   } else if model.viewers[Int(side)].plan is some(chair) {
     expect prompt(tab) == "Your plan: Take chair {chair + 1}."
+  } else if not model.on_offer(side).is_empty() {
+    expect prompt(tab).starts_with("Started over. Undo brings back {model.on_offer(side).size} ")
   } else {
     expect prompt(tab).contains("move one object") or prompt(tab).contains("stay put")
   }
@@ -165,4 +176,12 @@ test "play in another case leaves this tab's plan and blackout alone" {
     (:left, :lights_out),
   ])
   expect model.chairs_taken[9] == [1] and model.chairs_taken[10] == [2, 2]
+}
+
+test "an offer is used once, and a blackout in any tab ends it" {
+  model = play_in_two_tabs([
+    (:left, :play(1)), (:left, :play(2)), (:right, :start_over), (:left, :undo), (:right, :undo),
+    (:left, :start_over), (:right, :play(3)), (:left, :undo), (:right, :undo),
+  ])
+  expect model.chairs_taken[9] == []
 }

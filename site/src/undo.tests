@@ -1,6 +1,7 @@
 // Undo brings back the blackouts that Start over or Play again erased.
-import test_tabs { css }
+import test_tabs { css, wait }
 import ./helpers { drawn_seating, lights_out, move_prop, open_case, open_game, prompt, take_chair }
+import ./ring { Chair }
 
 with test_tabs
 
@@ -46,5 +47,35 @@ test "the offer belongs to the case, and every tab on it has it" {
   for tab in [first, second] {
     expect tab.texts(css(".move")) == ["1. Take chair 2"]
     expect drawn_seating(tab) == [8, 1, 3, 6, 7, 5]
+  }
+}
+
+type Chairs = List<Chair> where it.size <= 4
+
+// It tries whichever buttons are there, so it covers any that's added later.
+test "no button but Undo takes blackouts away, unless Undo brings back the very same game" (
+  chairs: Chairs,
+  is_finished: Bool,
+) {
+  set_time_limit(120s)
+  tab = open_game("/")
+  for chair in chairs + (if is_finished { [0] } else { [] }) {
+    for key in ["{chair + 1}", "l"] { tab.press(key) }
+    wait(4s)
+  }
+
+  (played, screen) = (tab.count(css(".move")), tab.screen())
+  for button in tab.texts(css(".moves button:enabled")) {
+    if button == "Undo" { continue }
+    tab.click(button)
+    if tab.address() == "/?case=1" and tab.count(css(".move")) < played {
+      tab.press("u")
+      expect tab.screen() == screen
+    }
+
+    // Whatever the button began is put back as it was, for the next one.
+    wait(4s)
+    tab.visit("/?case=1")
+    if tab.count(css(".move")) > played { tab.press("u") }
   }
 }
