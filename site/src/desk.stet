@@ -16,7 +16,7 @@ pub view Desk() {
         <Icon name={icons.eye}/>
         "Replay"
       </button>
-      <button disabled={not game.can_look_back} on.click={game.undo()}>
+      <button disabled={not game.can_undo} on.click={game.undo()}>
         <Icon name={icons.undo_2}/>
         "Undo"
       </button>
@@ -39,6 +39,10 @@ fn prompt() -> Text {
   if game.is_dark { return "Chairs scrape in the dark…" }
   if game.held is some(prop) { return "Choose an empty place for the {prop.name}." }
   if game.plan is some(move) { return "Your plan: {words.move_text(move, game.setup)}." }
+  if game.offer is some(erased) {
+    return "Started over. Undo brings back {words.blackouts(erased.rounds.size)}."
+  }
+
   latest = game.case.rounds.last() else return "Take any chair, or move one object on the table."
   placed = game.case.mystery.count_placed(latest.after)
   "{placed} of {suspect_count} in place. Take a chair, move an object or stay put."

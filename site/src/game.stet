@@ -39,6 +39,10 @@ pub live can_plan = @phase == :lit and not @case.is_solved()
 pub live can_start_blackout = @can_plan and @held is none
 pub live can_look_back = not @is_dark and not @case.rounds.is_empty()
 
+// After starting over, this is the game that Undo brings back.
+pub live offer = saved.so_far.offer(@number, @case.mystery)
+pub live can_undo = @can_look_back or (@offer is not none and not @is_dark)
+
 pub live shown = match @phase {
   :lit => scene.planning(@case.room(), @plan)
   :dark(round, seated) | :replay(_, round, seated) => scene.during(round, seated)
@@ -170,11 +174,13 @@ pub fn cancel() {
 pub fn replay_latest() { start_replay(@case.rounds.size - 1) }
 
 pub fn undo() {
-  if @can_look_back { advance_to(@case.undone()) }
+  if @can_undo { advance_to(@offer else @case.undone()) }
 }
 
 pub fn start_over() {
-  if @can_look_back { advance_to(Inquiry(@case.mystery)) }
+  if not @can_look_back { return }
+  saved.start_over(@number)
+  show(Inquiry(@case.mystery))
 }
 
 fn advance_to(take next: Inquiry) {

@@ -26,7 +26,10 @@ pub fn number_after(number: CaseNumber) -> CaseNumber {
   number % last_case + 1
 }
 
-pub data CaseFile { moves: List<Move> = [], stars: Stars = 0 }
+// `erased` has the moves that starting over took away, for as long as Undo offers them back.
+pub data CaseFile { moves: List<Move> = [], stars: Stars = 0, erased: List<Move> = [] }
+  where moves.is_empty() or erased.is_empty()
+
 CaseFile is Json
 
 pub data Progress { latest: CaseNumber = 1, files: Map<CaseNumber, CaseFile> = Map() }
@@ -39,6 +42,10 @@ pub fn Progress.stars(self, number: CaseNumber) -> Stars {
 }
 
 pub fn Progress.moves(self, number: CaseNumber) -> List<Move> { @files.get(number)?.moves else [] }
+
+pub fn Progress.erased(self, number: CaseNumber) -> List<Move> {
+  @files.get(number)?.erased else []
+}
 
 pub fn Progress.resume(self, number: CaseNumber) -> Inquiry {
   claim result.mystery == mystery_of(number)
@@ -63,13 +70,53 @@ pub fn Progress.record(edit self, number: CaseNumber, moves: List<Move>, earned:
   claim every other: CaseNumber { @stars(other) >= old @stars(other) }
   claim @stars(number) == max(earned, old @stars(number))
 
-  // These moves are kept, and nothing else changes.
-  claim @moves(number) == moves and @latest == old @latest
+  // These moves are kept, any offer of erased ones ends, and nothing else changes.
+  claim @moves(number) == moves and @erased(number).is_empty() and @latest == old @latest
   claim every other: CaseNumber {
     other == number or @files.get(other) == (old @files).get(other)
   }
 
-  @files[number] = CaseFile { moves, stars: max(earned, @stars(number)) }
+  @files[number] = CaseFile { moves, stars: max(earned, @stars(number)), erased: [] }
+}
+
+pub fn Progress.start_over(edit self, number: CaseNumber) {
+  claim @moves(number).is_empty() and @stars(number) == old @stars(number)
+  claim if old @moves(number).is_empty() {
+    identical(self, old self)
+  } else {
+    @erased(number) == old @moves(number)
+  }
+
+  claim @latest == old @latest
+  claim every other: CaseNumber {
+    other == number or @files.get(other) == (old @files).get(other)
+  }
+
+  erased = @moves(number)
+  if not erased.is_empty() {
+    @files[number] = CaseFile { moves: [], stars: @stars(number), erased }
+  }
+}
+
+// The game that Undo offers to bring back, if any. The mystery is passed in, as it's slow to make.
+pub fn Progress.offer(self, number: CaseNumber, mystery: Mystery) -> Inquiry? {
+  claim if @erased(number).is_empty() { result is none }
+
+  // Whichever game was erased, that's the game that comes back.
+  claim every case: Inquiry {
+    if case.mystery == mystery and case.moves() == @erased(number) and case.rounds.size > 0 {
+      result == case
+    }
+  }
+
+  resumed = Inquiry.resume(mystery, @erased(number))
+  prove every case: Inquiry {
+    if case.mystery == mystery and case.moves() == @erased(number) { resumed == case }
+  } by {
+    resumes_exactly(case)
+  }
+
+  if resumed.rounds.is_empty() { none } else { resumed }
 }
 
 // The cold cases that have been started, in order.

@@ -12,3 +12,5 @@ pub fn note_opened(number: CaseNumber) { @slot.change(it => it.latest = number) 
 pub fn record(number: CaseNumber, inquiry: Inquiry) {
   @slot.change(it => it.record(number, inquiry.moves(), inquiry.stars()))
 }
+
+pub fn start_over(number: CaseNumber) { @slot.change(it => it.start_over(number)) }

@@ -1,7 +1,6 @@
 // Undo brings back the blackouts that Start over or Play again erased.
 import test_tabs { css, wait }
 import ./helpers { drawn_seating, lights_out, move_prop, open_case, open_game, prompt, take_chair }
-import ./ring { Chair }
 
 with test_tabs
 
@@ -50,20 +49,14 @@ test "the offer belongs to the case, and every tab on it has it" {
   }
 }
 
-type Chairs = List<Chair> where it.size <= 4
-
 // It tries whichever buttons are there, so it covers any that's added later.
-test "no button but Undo takes blackouts away, unless Undo brings back the very same game" (
-  chairs: Chairs,
-  is_finished: Bool,
-) {
+test "no button but Undo takes blackouts away, unless Undo brings back the very same game" {
   set_time_limit(120s)
   tab = open_game("/")
-  for chair in chairs + (if is_finished { [0] } else { [] }) {
-    for key in ["{chair + 1}", "l"] { tab.press(key) }
-    wait(4s)
-  }
+  for _ in 0..each(0..=3) { lights_out(tab) }
 
+  // Chair 1 solves the case, and chair 4 doesn't.
+  take_chair(tab, each(1, 4))
   (played, screen) = (tab.count(css(".move")), tab.screen())
   for button in tab.texts(css(".moves button:enabled")) {
     if button == "Undo" { continue }
@@ -78,4 +71,25 @@ test "no button but Undo takes blackouts away, unless Undo brings back the very 
     tab.visit("/?case=1")
     if tab.count(css(".move")) > played { tab.press("u") }
   }
+}
+
+test "a double click on either button leaves the offer standing, and U takes it" {
+  (chair, button) = each((1, "Play again"), (4, "Start over"))
+  tab = open_game("/")
+  tab.resize(each(390, 1280), 800)
+  take_chair(tab, chair)
+  tab.double_click(button)
+  wait(4s)
+  expect prompt(tab) == "Started over. Undo brings back 1 blackout."
+  tab.press("u")
+  expect tab.texts(css(".move")) == ["1. Take chair {chair}"]
+}
+
+test "starting over can be undone even if nothing can be saved" {
+  tab = open_game("/")
+  take_chair(tab, 4)
+  tab.set_storage_full(true)
+  take_chair(tab, 5)
+  for button in ["Start over", "Undo"] { tab.click(button) }
+  expect tab.texts(css(".move")) == ["1. Take chair 4", "2. Take chair 5"]
 }
