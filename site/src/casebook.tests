@@ -1,16 +1,7 @@
-import test_tabs { BrowserTab, css, open_blank_tab, wait }
-import ./helpers { drawn_seating, lights_out, move_prop, open_game }
+import test_tabs { css, open_blank_tab, wait }
+import ./helpers { drawn_seating, heading, lights_out, move_prop, open_game, stars_in_casebook }
 
 with test_tabs
-
-fn heading(tab: BrowserTab) -> Text { tab.texts(css(".brief h2")).join("") }
-
-fn stars_in_casebook(tab: BrowserTab, number: Int) -> Int {
-  tab.click("Casebook")
-  stars = tab.count(css("dialog li a[href$='case={number}'] .earned"))
-  tab.click("Close")
-  stars
-}
 
 test "a solved case leads to the next, and Back returns to its verdict" {
   tab = open_game("/")

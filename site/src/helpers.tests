@@ -21,6 +21,15 @@ pub fn drawn_place(tab: BrowserTab, prop: Str) -> Int { chair_at(tab, "[data-pro
 
 pub fn prompt(tab: BrowserTab) -> Text { tab.texts(css(".desk [role=status]")).join(" ") }
 
+pub fn heading(tab: BrowserTab) -> Text { tab.texts(css(".brief h2")).join("") }
+
+pub fn stars_in_casebook(tab: BrowserTab, number: Int) -> Int {
+  tab.click("Casebook")
+  stars = tab.count(css("dialog li a[href$='case={number}'] .earned"))
+  tab.click("Close")
+  stars
+}
+
 pub fn lights_out(tab: BrowserTab) {
   tab.click("Lights out")
   wait(4s)

@@ -1,0 +1,50 @@
+// A blackout counts from the moment that the lights go out.
+import test_tabs { BrowserTab, css, wait }
+import ./helpers { drawn_seating, heading, open_case, open_game, prompt, stars_in_casebook }
+
+with test_tabs
+
+fn spend_a_second_in_the_dark(tab: BrowserTab, chair: Int) {
+  tab.click("Take chair {chair}")
+  tab.click("Lights out")
+  wait(1s)
+}
+
+test "a winning move counts, once, after a reload in the dark" {
+  tab = open_game("/")
+  spend_a_second_in_the_dark(tab, 1)
+  expect tab.count(css(".move")) == 0 and not tab.is_visible("It was the Nephew!")
+  tab.reload()
+  expect tab.is_visible("It was the Nephew!") and tab.count(css(".score .earned")) == 3
+  wait(4s)
+  expect tab.texts(css(".tally")) == ["1 blackout · par 1"]
+}
+
+test "a winning move earns its stars if another case is opened in the dark" {
+  tab = open_game("/")
+  spend_a_second_in_the_dark(tab, 1)
+  open_case(tab, 2)
+  expect heading(tab) == "2. A Small Sherry" and tab.count(css(".move")) == 0
+  expect stars_in_casebook(tab, 1) == 3
+}
+
+test "a blackout in a second tab follows the one that the first is still in" {
+  (first, second) = (open_game("/?case=9"), open_game("/?case=9"))
+  spend_a_second_in_the_dark(first, 2)
+  spend_a_second_in_the_dark(second, 3)
+  wait(3s)
+  for tab in [first, second] {
+    expect tab.texts(css(".move")) == ["1. Take chair 2", "2. Take chair 3"]
+    expect drawn_seating(tab) == [8, 2, 1, 7, 6, 5]
+  }
+}
+
+test "for a player who stays, nothing gives the result away until the lights come back" {
+  tab = open_game("/")
+  spend_a_second_in_the_dark(tab, 1)
+  wait(2s)
+  expect prompt(tab) == "Chairs scrape in the dark…" and tab.count(css(".move")) == 0
+  expect tab.texts(css(".tally")) == ["0 blackouts · par 1"] and stars_in_casebook(tab, 1) == 0
+  wait(1s)
+  expect tab.is_visible("It was the Nephew!") and stars_in_casebook(tab, 1) == 3
+}
