@@ -110,7 +110,7 @@ test "a worse score doesn't replace a better one, even from another tab" {
   expect stars_in_casebook(tab, 1) == 3 and stars_in_casebook(other, 2) == 0
 }
 
-test "leaving in the middle of a blackout changes neither case" {
+test "leaving in the middle of a blackout plays it in its own case, and not in the next" {
   tab = open_game("/")
   tab.click("Take chair 1")
   tab.click("Lights out")
@@ -120,7 +120,7 @@ test "leaving in the middle of a blackout changes neither case" {
   expect heading(tab) == "2. A Small Sherry" and tab.texts(css(".tally")) == ["0 blackouts · par 1"]
   expect tab.is_enabled("Lights out")
   tab.back()
-  expect tab.texts(css(".tally")) == ["0 blackouts · par 1"]
+  expect tab.texts(css(".tally")) == ["1 blackout · par 1"]
 }
 
 test "a cold case joins the casebook once it's started" {

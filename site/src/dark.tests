@@ -48,3 +48,11 @@ test "for a player who stays, nothing gives the result away until the lights com
   wait(1s)
   expect tab.is_visible("It was the Nephew!") and stars_in_casebook(tab, 1) == 3
 }
+
+test "a blackout counts if the page is closed at any moment of it" {
+  tab = open_game("/?case=9")
+  for key in ["2", "l"] { tab.press(key) }
+  wait(each(0ms, 700ms, 3190ms, 3210ms))
+  tab.close()
+  expect open_game("/").texts(css(".move")) == ["1. Take chair 2"]
+}

@@ -55,6 +55,9 @@ pub live reason = if @phase is :replay(_, round, seated) and seated > 0 {
   none
 }
 
+// The player may leave at any moment of a blackout, so all through it, it's already saved, once.
+tested claim if @phase is :dark(round, _) { @saved_moves == @case.moves() + [round.move] }
+
 // The address says which case is open, so that links and the Back button work. Without a number
 // that makes sense, it's given the number of the case that's showing.
 task follow_address {

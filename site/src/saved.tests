@@ -27,15 +27,13 @@ type Step = play(Chair) | plan(Chair) | lights_out | wait | undo | start_over | 
 
 type Steps = List<(Side, Step)> where it.size <= 8
 
-data Viewer { number: Int = 9, plan: Int? = none }
+data Viewer { number: Int = 9, plan: Int? = none, is_dark: Bool = false }
 
 // A case has one list of moves, however many tabs show it.
 data Model {
   chairs_taken: Map<Int, List<Int>> = Map(),
   chairs_erased: Map<Int, List<Int>> = Map(),
   viewers: [Viewer; 2] = [Viewer {}, Viewer {}],
-  // The earliest blackout comes first.
-  in_the_dark: List<Side> = [],
 }
 
 fn Model.chairs(self, side: Side) -> List<Int> {
@@ -50,10 +48,7 @@ fn Model.detective(self, side: Side) -> Int {
   @chairs(side).last() else stories[@viewers[Int(side)].number - 1].start.setup.detective
 }
 
-fn Model.show_afresh(edit self, side: Side, number: Int) {
-  @viewers[Int(side)] = Viewer { number }
-  @in_the_dark.retain(other => other != side)
-}
+fn Model.show_afresh(edit self, side: Side, number: Int) { @viewers[Int(side)] = Viewer { number } }
 
 // What any tab had begun in this case was meant for a room that has now changed.
 fn Model.change_case(edit self, side: Side, chairs: List<Int>, erased: List<Int> = []) {
@@ -67,7 +62,7 @@ fn Model.change_case(edit self, side: Side, chairs: List<Int>, erased: List<Int>
 
 fn take_step(tabs: [BrowserTab], edit model: Model, side: Side, step: Step) {
   tab = tabs[Int(side)]
-  is_lit = not model.in_the_dark.has(side)
+  is_lit = not model.viewers[Int(side)].is_dark
   chairs = model.chairs(side)
   match step {
     :play(chair) => for part in [Step.plan(chair), Step.lights_out, Step.wait] {
@@ -81,15 +76,15 @@ fn take_step(tabs: [BrowserTab], edit model: Model, side: Side, step: Step) {
     :lights_out => {
       tab.press("l")
       wait(50ms)
-      if is_lit { model.in_the_dark.push(side) }
+      if is_lit {
+        chair = model.viewers[Int(side)].plan else model.detective(side)
+        model.change_case(side, chairs + [chair])
+        model.viewers[Int(side)].is_dark = true
+      }
     }
     :wait => {
       wait(4s)
-      while not model.in_the_dark.is_empty() {
-        first = copy model.in_the_dark[0]
-        chair = model.viewers[Int(first)].plan else model.detective(first)
-        model.change_case(first, model.chairs(first) + [chair])
-      }
+      for edit viewer in model.viewers { viewer.is_dark = false }
     }
     :undo => {
       tab.press("u")
@@ -117,9 +112,13 @@ fn take_step(tabs: [BrowserTab], edit model: Model, side: Side, step: Step) {
 }
 
 fn expect_same(tab: BrowserTab, model: Model, side: Side) {
+  // A blackout counts at once, but its own tab's notebook waits for the lights.
+  is_dark = model.viewers[Int(side)].is_dark
+  var noted = model.chairs(side)
+  if is_dark { _ = noted.pop() }
   listed = tab.texts(css(".move")).map(move => move.cut_last(' ').1?.to_int())
-  expect listed == model.chairs(side).map(chair => some(chair + 1))
-  if model.in_the_dark.has(side) {
+  expect listed == noted.map(chair => some(chair + 1))
+  if is_dark {
     expect prompt(tab) == "Chairs scrape in the dark…"
   } else if model.viewers[Int(side)].plan is some(chair) {
     expect prompt(tab) == "Your plan: Take chair {chair + 1}."
@@ -157,17 +156,26 @@ test "a blackout in one tab shows in the other, and is still there after a reloa
   expect model.chairs_taken[9] == [0]
 }
 
-test "of two blackouts at once in one case, the first counts and the second is called off" {
+test "of two blackouts at once in one case, the second follows the first" {
   model = play_in_two_tabs([
     (:left, :plan(1)), (:right, :plan(2)), (:right, :lights_out), (:left, :lights_out),
   ])
-  expect model.chairs_taken[9] == [2]
+
+  // The first canceled the other tab's plan, so the detective stays put in the second.
+  expect model.chairs_taken[9] == [2, 2]
 }
 
-test "an undo in one tab isn't brought back by a blackout that was under way in another" {
+test "an undo in one tab takes back a blackout that's under way in another, for good" {
   model =
     play_in_two_tabs([(:left, :play(1)), (:left, :play(2)), (:left, :lights_out), (:right, :undo)])
-  expect model.chairs_taken[9] == [1]
+  expect model.chairs_taken[9] == [1, 2]
+}
+
+test "starting over in one tab offers back a blackout that's under way in another" {
+  model = play_in_two_tabs([
+    (:left, :play(1)), (:left, :lights_out), (:right, :start_over), (:left, :wait), (:left, :undo),
+  ])
+  expect model.chairs_taken[9] == [1, 1]
 }
 
 test "play in another case leaves this tab's plan and blackout alone" {
