@@ -47,7 +47,7 @@ view Entry(number: CaseNumber, title: Str, par: Int, on.open) {
     >
       <span class="name">"{number}. {title}"</span>
       <span class="par">"par {par}"</span>
-      <StarRow stars={saved.so_far.stars(number)}/>
+      <StarRow stars={game.stars_shown(number)}/>
     </a>
   </li>
 }

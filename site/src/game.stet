@@ -2,6 +2,7 @@
 import router
 import ./hints { Hint }
 import ./inquiry { Inquiry, Round }
+import ./mystery { Stars }
 import ./party { Prop, Suspect, suspect_count }
 import ./progress { CaseNumber }
 import ./reasons
@@ -31,6 +32,8 @@ pub var held: Prop? = none
 
 pub var hint: Hint? = none
 
+var stars_before_dark: Stars = 0
+
 pub live setup = @case.room().setup
 live next_move = @plan else Move.sit(@setup.detective)
 pub live is_dark = @phase is :dark(_, _)
@@ -41,7 +44,7 @@ pub live can_look_back = not @is_dark and not @case.rounds.is_empty()
 
 // After starting over, this is the game that Undo brings back.
 pub live offer = saved.so_far.offer(@number, @case.mystery)
-pub live can_undo = @can_look_back or (@offer is not none and not @is_dark)
+pub live can_undo = @can_look_back or @offer is not none
 
 pub live shown = match @phase {
   :lit => scene.planning(@case.room(), @plan)
@@ -74,7 +77,14 @@ task follow_address {
 task follow_saved_moves {
   restart on @saved_moves
 
-  if @saved_moves != @case.moves() { show_saved() }
+  var played = @case.moves()
+  if @phase is :dark(round, _) { played.push(round.move) }
+  if @saved_moves != played { show_saved() }
+}
+
+// A blackout's stars are saved at once, but showing them in the dark would give the verdict away.
+pub fn stars_shown(number: CaseNumber) -> Stars {
+  if @is_dark and number == @number { @stars_before_dark } else { saved.so_far.stars(number) }
 }
 
 // Puts down whatever is held in front of this chair, or else takes the chair.
@@ -121,13 +131,16 @@ pub fn ask_for_hint() {
   }
 }
 
-// The case only changes when the lights come back, so the ticks and the verdict wait for them.
+// The blackout is saved at once, but the case on the page only changes when the lights come back,
+// so the ticks and the verdict wait for them.
 pub action lights_out() {
   skip if running
 
   if not @can_start_blackout { return }
   var next = copy @case
   if not next.play(@next_move) { return }
+  @stars_before_dark = saved.so_far.stars(@number)
+  saved.record(@number, next)
   round = next.rounds[next.rounds.size - 1]
   for seated in 0..=suspect_count {
     @phase = :dark(round, seated)
@@ -136,7 +149,7 @@ pub action lights_out() {
   }
 
   if next.is_solved() { sound.reveal_thief() }
-  advance_to(next)
+  show(next)
 }
 
 // The plan is kept, so that a player can check a reason and then go on.
@@ -177,7 +190,10 @@ pub fn cancel() {
 pub fn replay_latest() { start_replay(@case.rounds.size - 1) }
 
 pub fn undo() {
-  if @can_undo { advance_to(@offer else @case.undone()) }
+  if not @can_undo { return }
+  earlier = @offer else @case.undone()
+  saved.record(@number, earlier)
+  show(earlier)
 }
 
 pub fn start_over() {
@@ -186,12 +202,7 @@ pub fn start_over() {
   show(Inquiry(@case.mystery))
 }
 
-fn advance_to(take next: Inquiry) {
-  saved.record(@number, next)
-  show(next)
-}
-
-// A blackout that's under way is called off, since it began from some other room.
+// This cuts any darkness short. Its blackout has been saved, so that isn't lost.
 fn show_saved() {
   lights_out.stop()
   show(saved.so_far.resume(@number))
