@@ -1,6 +1,7 @@
 // What the page keeps of a damaged save, and what it says.
 import test_tabs { BrowserTab, css, open_blank_tab }
 import ./helpers { heading, lights_out, move_prop, stars_in_casebook }
+import ./progress { CaseFile, CaseNumber }
 
 const notice = "Some saved progress couldn’t be read."
 
@@ -34,4 +35,74 @@ test "text that's no save at all starts the game afresh, and the page says so" w
   expect tab.is_visible(notice)
   tab.click("Casebook")
   expect tab.count(css("dialog .stars")) == 10 and tab.count(css("dialog .earned")) == 0
+}
+
+// Each of these is JSON, but would be wrong at any place in a save.
+table Junk  | written: Str {
+  nothing   | "null"
+  word      | `"soup"`
+  truth     | "true"
+  negative  | "-1"
+  too_large | "10000"
+  vast      | "1e999"
+  fraction  | "1.5"
+  list      | "[[]]"
+  repeat    | `{"stars":1,"stars":2}`
+  surrogate | `"\ud800"`
+  deep      | "{"[".repeat(300)}{"]".repeat(300)}"
+}
+
+type Part = entry | number | file | moves | move | chair | stars | erased | extra_item
+data Entry { file: CaseFile, damage: (Part, Junk)? }
+type Entries = List<Entry> where it.size <= 12
+
+fn Entry.written(self, number: Int) -> Text {
+  (file, moves, stars) = (json.encode(@file), json.encode(@file.moves), @file.stars)
+  (part, kind) = @damage else return "[{number},{file}]"
+  junk = kind.written
+  match part {
+    :entry => junk
+    :number => "[{junk},{file}]"
+    :file => "[{number},{junk}]"
+    :moves => "[{number},\{\"moves\":{junk},\"stars\":{stars}}]"
+    :move => "[{number},\{\"moves\":[\{\"sit\":0},{junk}],\"stars\":{stars}}]"
+    :chair => "[{number},\{\"moves\":[\{\"sit\":{junk}}],\"stars\":{stars}}]"
+    :stars => "[{number},\{\"moves\":{moves},\"stars\":{junk}}]"
+    :erased => "[{number},\{\"moves\":[],\"stars\":{stars},\"erased\":{junk}}]"
+    :extra_item => "[{number},{file},{junk}]"
+  }
+}
+
+test "exactly the sound parts of a save are kept, whichever others are damaged" (
+  entries: Entries,
+  latest: CaseNumber,
+  latest_damage: Junk?,
+) {
+  var files = List<Text>(), sound = Map<CaseNumber, CaseFile>()
+  for index, entry in entries {
+    files.push(entry.written(index + 1))
+    if entry.damage is none { sound[index + 1] = entry.file }
+  }
+
+  written_latest = if latest_damage is some(junk) { Text(junk.written) } else { "{latest}" }
+  kept = read_save("\{\"latest\":{written_latest},\"files\":[{files.join(",")}]}") else Progress {}
+  expect kept.files == sound
+  expect kept.latest == if latest_damage is none { latest } else { 1 }
+}
+
+test "no slip of one character in an entry costs another case, so long as the save is still JSON" {
+  (before, after) = (
+    `{"latest":3,"files":[[1,{"moves":[{"sit":3},{"sit":0}],"stars":2}],`,
+    `,[3,{"moves":[{"sit":0},{"place":["cat",2]}],"stars":3}]]}`,
+  )
+  entry = `[2,{"moves":[{"place":["sherry",4]}],"stars":1}]`
+  whole = json.decode<Progress>(before + entry + after)
+  for at in 0..entry.size {
+    for slip in ["", "0", "1", "3", "9", "x", "-", ".", " ", ",", ":", `"`, "[", "]", "\{", "}"] {
+      text = before + entry[..at] + slip + entry[at + 1..] + after
+      if json.try_decode<json.RawJson>(text) is none { continue }
+      kept = read_save(text) else Progress {}
+      expect kept.files.get(1) == whole.files.get(1) and kept.files.get(3) == whole.files.get(3)
+    }
+  }
 }

@@ -2,8 +2,9 @@
 import storage
 import ./inquiry { Inquiry }
 import ./progress { CaseNumber, Progress }
+import ./salvage
 
-live slot = storage.slot("musical-chairs", Progress {})
+live slot = storage.slot("musical-chairs", Progress {}, from_text: salvage.read_save)
 
 pub live so_far = @slot.value
 
