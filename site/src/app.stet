@@ -1,6 +1,7 @@
 // The page: the picture on one side, and the case and the controls on the other.
 import icons { Icon }
 import site
+import widgets/toasts
 import widgets/tooltips
 import ./board { Board }
 import ./casebook { Casebook }
@@ -39,6 +40,7 @@ view Page() {
       </div>
     </main>
     <tooltips.Tooltips/>
+    <toasts.ToastList/>
     if @shows_help { <Help on.close={@shows_help = false}/> }
     if @shows_casebook { <Casebook on.close={@shows_casebook = false}/> }
   </div>

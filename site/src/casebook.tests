@@ -1,5 +1,7 @@
 import test_tabs { css, open_blank_tab, wait }
-import ./helpers { drawn_seating, heading, lights_out, move_prop, open_game, stars_in_casebook }
+import ./helpers {
+  drawn_seating, heading, lights_out, move_prop, open_case, open_game, stars_in_casebook,
+}
 
 with test_tabs
 
@@ -146,6 +148,8 @@ test "the game goes on if what's saved is damaged, or nothing can be saved" {
   tab.store(:local, "musical-chairs", `{"latest":2,"files":[[2,{"moves":[{"sit":99}]}]]}`)
   tab.set_storage_full(true)
   tab.visit("/")
+  expect heading(tab) == "2. A Small Sherry"
+  open_case(tab, 1)
   tab.click("Take chair 1")
   lights_out(tab)
   expect tab.is_visible("It was the Nephew!")

@@ -32,8 +32,13 @@ pub data CaseFile { moves: List<Move> = [], stars: Stars = 0, erased: List<Move>
 
 CaseFile is Json
 
-pub data Progress { latest: CaseNumber = 1, files: Map<CaseNumber, CaseFile> = Map() }
-Progress is Json
+pub data Progress {
+  latest: CaseNumber = 1,
+  files: Map<CaseNumber, CaseFile> = Map(),
+  // Whether something had to be dropped when this was read. It's never saved.
+  was_damaged: Bool = false,
+}
+Progress is Json { skip was_damaged }
 
 pub fn Progress.stars(self, number: CaseNumber) -> Stars {
   claim result == if @files.has(number) { @files[number].stars } else { 0 }

@@ -1,6 +1,6 @@
 // What the page keeps of a damaged save, and what it says.
-import test_tabs { BrowserTab, css, open_blank_tab }
-import ./helpers { heading, lights_out, move_prop, stars_in_casebook }
+import test_tabs { BrowserTab, css, open_blank_tab, wait }
+import ./helpers { heading, lights_out, move_prop, open_game, stars_in_casebook }
 import ./progress { CaseFile, CaseNumber }
 
 const notice = "Some saved progress couldn’t be read."
@@ -35,6 +35,69 @@ test "text that's no save at all starts the game afresh, and the page says so" w
   expect tab.is_visible(notice)
   tab.click("Casebook")
   expect tab.count(css("dialog .stars")) == 10 and tab.count(css("dialog .earned")) == 0
+}
+
+test "the notice stays until it's dismissed, and doesn't return once the game is saved"
+    with test_tabs {
+  // Opening a case other than the latest saves the game at once.
+  tab = open_on(each(bad_second_entry, cut_short), address: each("/", "/?case=5"))
+  wait(10m)
+  expect tab.count(css(".toast")) == 1 and tab.is_visible(notice)
+  tab.click("Dismiss")
+  lights_out(tab)
+  expect not tab.is_visible(notice)
+  other = open_game("/")
+  lights_out(other)
+  tab.reload()
+  expect not tab.is_visible(notice) and not other.is_visible(notice)
+}
+
+test "damage is reported once, even if it happens while the page is open" with test_tabs {
+  tab = open_game("/")
+  expect not tab.is_visible(notice)
+  tab.store(:local, "musical-chairs", each(bad_second_entry, cut_short))
+  expect tab.is_visible(notice)
+  tab.store(:local, "musical-chairs", bad_second_entry.replace("99", "98").replace("3}", "2}"))
+  expect tab.count(css(".toast")) == 1
+  tab.click("OK")
+  tab.hide()
+  tab.show()
+  expect not tab.is_visible(notice)
+}
+
+test "a dismissed notice stays away while nothing can be saved" with test_tabs {
+  tab = open_on(each(bad_second_entry, cut_short))
+  tab.set_storage_full(true)
+  tab.click("Dismiss")
+  played = tab.count(css(".move"))
+  for _ in 0..2 { lights_out(tab) }
+  expect tab.count(css(".move")) == played + 2 and not tab.is_visible(notice)
+}
+
+test "a save from before Start over could be undone is sound" with test_tabs {
+  tab = open_on(bad_second_entry.replace("99", "4"))
+  expect first_stars(tab) == [3, 2, 0] and not tab.is_visible(notice)
+}
+
+test "whatever the page saves is read back whole" (saved: Progress) {
+  expect read_save(json.encode(saved)) == Progress { ..saved, was_damaged: false }
+}
+
+test "nothing is made of text that isn't a save" {
+  expect read_save(
+    each("", "soup", "null", "7", "[]", `{"soup":1}`, `{"latest":3,"files":7}`, cut_short)
+  ) is none
+}
+
+test "a misspelled name is damage, but an added one isn't" {
+  kept = read_save(
+    `{"files":[[1,{"moves":[],"stxrs":3}],[2,{"moves":[],"stars":2,"notes":""}],[3,{"stars":1}]],"latest":2}`
+  ) else panic("it's a save")
+  expect kept.files.keys() == [2, 3] and kept.stars(2) == 2 and kept.was_damaged
+}
+
+test "an entry that has both moves and an offer is damaged" {
+  expect read_entry(`[1,{"moves":[{"sit":0}],"stars":0,"erased":[{"sit":1}]}]`) is none
 }
 
 // Each of these is JSON, but would be wrong at any place in a save.
@@ -88,6 +151,7 @@ test "exactly the sound parts of a save are kept, whichever others are damaged" 
   kept = read_save("\{\"latest\":{written_latest},\"files\":[{files.join(",")}]}") else Progress {}
   expect kept.files == sound
   expect kept.latest == if latest_damage is none { latest } else { 1 }
+  expect kept.was_damaged == (latest_damage is not none or sound.size < entries.size)
 }
 
 test "no slip of one character in an entry costs another case, so long as the save is still JSON" {
@@ -103,6 +167,7 @@ test "no slip of one character in an entry costs another case, so long as the sa
       if json.try_decode<json.RawJson>(text) is none { continue }
       kept = read_save(text) else Progress {}
       expect kept.files.get(1) == whole.files.get(1) and kept.files.get(3) == whole.files.get(3)
+      expect kept.was_damaged == (kept.files.size < 3)
     }
   }
 }
