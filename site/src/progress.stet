@@ -38,6 +38,7 @@ pub data Progress {
   // Whether something had to be dropped when this was read. It's never saved.
   was_damaged: Bool = false,
 }
+
 Progress is Json { skip was_damaged }
 
 pub fn Progress.stars(self, number: CaseNumber) -> Stars {

@@ -7,6 +7,7 @@ data Outline is Json { latest: RawJson? = none, files: List<RawJson> }
 
 // Returns none if the text can't be read as a save at all.
 pub fn read_save(text: Str) -> Progress? {
+  // Reading a sound save whole is quicker, and lets Stet check changes to Progress against saved/.
   some(json.decode_strict<Progress>(text)) catch _ { salvage(text) }
 }
 

@@ -5,7 +5,12 @@ import ./inquiry { Inquiry }
 import ./progress { CaseNumber, Progress }
 import ./salvage
 
-live slot = storage.slot("musical-chairs", Progress {}, from_text: salvage.read_save, on.outside_change: report_damage())
+live slot = storage.slot(
+  "musical-chairs",
+  Progress {},
+  from_text: salvage.read_save,
+  on.outside_change: report_damage(),
+)
 
 pub live so_far = @slot.value
 
