@@ -1,0 +1,89 @@
+// A scheme that's tried out from the real room, without being played.
+import json { Json }
+import ./inquiry { Inquiry, Round }
+import ./party { Prop }
+import ./room { Move, Setup }
+
+pub const most_steps = 8
+
+// Staying put names no chair, since an earlier step may come to leave the detective in another.
+pub type Step = stay_put | move(Move)
+Step is Json
+
+pub type Steps = List<Step> where it.size <= most_steps
+
+// The step that a plan stands for. A plan to keep the same chair, as a hint may make, is no move.
+pub fn step_for(plan: Move?, setup: Setup) -> Step {
+  claim result.move_from(setup) == (plan else Move.sit(setup.detective))
+  claim if plan is none { result == :stay_put }
+
+  if plan is some(move) and move != :sit(setup.detective) { :move(move) } else { :stay_put }
+}
+
+pub fn Step.move_from(self, setup: Setup) -> Move {
+  claim if self is :move(move) { result == move }
+  claim if self is :stay_put { setup.allows(result) and setup.after(result) == setup }
+
+  match self {
+    :stay_put => :sit(setup.detective)
+    :move(move) => move
+  }
+}
+
+pub type Outcome = runs(Round) | blocked(by: Prop) | not_reached
+
+// `imagined` is the real game, followed by a blackout for each step that runs. As it's an Inquiry,
+// those blackouts are bound by the same rules as real ones.
+pub type Rehearsal {
+  pub readonly real: Inquiry,
+  pub readonly steps: Steps,
+  pub readonly imagined: Inquiry,
+}
+  claim follows(@imagined, @real, @steps)
+  // It only stops short if the seating is back, or the next step can't be made.
+  claim if @steps.get(@imagined.rounds.size - @real.rounds.size) is some(next) {
+    setup = @imagined.room().setup
+    @imagined.is_solved() or not setup.allows(next.move_from(setup))
+  }
+
+// The game goes on from the real one, by the first few of these steps and nothing else.
+spec fn follows(game: Inquiry, real: Inquiry, steps: [Step]) -> Bool {
+  start = real.rounds.size
+  game.mystery == real.mystery
+    and start <= game.rounds.size <= start + steps.size
+    and game.rounds[..start] == real.rounds
+    and every i in start..game.rounds.size {
+      game.rounds[i].move == steps[i - start].move_from(game.rounds[i].before.setup)
+    }
+}
+
+pub fn Rehearsal.new(real: Inquiry, steps: Steps) -> Rehearsal {
+  claim result.real == real and result.steps == steps
+
+  var imagined = real
+  for step in steps {
+    if not imagined.play(step.move_from(imagined.room().setup)) { break }
+  }
+
+  Rehearsal { real, steps, imagined }
+}
+
+// How many of the steps run.
+pub fn Rehearsal.reach(self) -> Int { @imagined.rounds.size - @real.rounds.size }
+
+pub fn Rehearsal.outcome(self, index: Int) -> Outcome {
+  require 0 <= index < @steps.size
+
+  if index < @reach() { return :runs(@imagined.rounds[@real.rounds.size + index]) }
+  if index > @reach() or @imagined.is_solved() { return :not_reached }
+  setup = @imagined.room().setup
+  :move(:place(_, chair)) = @steps[index] else panic("only an object can be blocked")
+  obstacle = Prop.all.first_where(prop => setup.place_of(prop) == chair)
+  :blocked(obstacle else panic("only an object can be in the way"))
+}
+
+pub fn Rehearsal.is_blocked(self) -> Bool { @reach() < @steps.size and not @imagined.is_solved() }
+
+pub fn Rehearsal.can_add(self) -> Bool {
+  @steps.size < most_steps and not @is_blocked() and not @imagined.is_solved()
+}
