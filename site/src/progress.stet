@@ -3,6 +3,7 @@ import json { Json }
 import ./cold_cases { cold_case }
 import ./inquiry { Inquiry, resumes_exactly }
 import ./mystery { Mystery, Stars }
+import ./rehearsal { Steps }
 import ./room { Move }
 import ./stories { stories }
 
@@ -27,7 +28,12 @@ pub fn number_after(number: CaseNumber) -> CaseNumber {
 }
 
 // `erased` has the moves that starting over took away, for as long as Undo offers them back.
-pub data CaseFile { moves: List<Move> = [], stars: Stars = 0, erased: List<Move> = [] }
+pub data CaseFile {
+  moves: List<Move> = [],
+  stars: Stars = 0,
+  erased: List<Move> = [],
+  steps: Steps = [],
+}
   where moves.is_empty() or erased.is_empty()
 
 CaseFile is Json
@@ -52,6 +58,8 @@ pub fn Progress.moves(self, number: CaseNumber) -> List<Move> { @files.get(numbe
 pub fn Progress.erased(self, number: CaseNumber) -> List<Move> {
   @files.get(number)?.erased else []
 }
+
+pub fn Progress.steps(self, number: CaseNumber) -> Steps { @files.get(number)?.steps else [] }
 
 pub fn Progress.resume(self, number: CaseNumber) -> Inquiry {
   claim result.mystery == mystery_of(number)
@@ -78,11 +86,33 @@ pub fn Progress.record(edit self, number: CaseNumber, moves: List<Move>, earned:
 
   // These moves are kept, any offer of erased ones ends, and nothing else changes.
   claim @moves(number) == moves and @erased(number).is_empty() and @latest == old @latest
+  claim @steps(number) == old @steps(number)
   claim every other: CaseNumber {
     other == number or @files.get(other) == (old @files).get(other)
   }
 
-  @files[number] = CaseFile { moves, stars: max(earned, @stars(number)), erased: [] }
+  @files[number] = CaseFile {
+    moves,
+    stars: max(earned, @stars(number)),
+    erased: [],
+    steps: @steps(number),
+  }
+}
+
+pub fn Progress.keep_steps(edit self, number: CaseNumber, steps: Steps) {
+  claim @steps(number) == steps and @files.has(number) and @latest == old @latest
+  claim every other: CaseNumber {
+    other == number or @files.get(other) == (old @files).get(other)
+  }
+
+  // Rehearsing changes no case's blackouts, stars or offer.
+  claim every case: CaseNumber {
+    @moves(case) == old @moves(case)
+      and @stars(case) == old @stars(case)
+      and @erased(case) == old @erased(case)
+  }
+
+  @files.get_or_insert(number, CaseFile {}).steps = steps
 }
 
 pub fn Progress.start_over(edit self, number: CaseNumber) {
@@ -93,14 +123,14 @@ pub fn Progress.start_over(edit self, number: CaseNumber) {
     @erased(number) == old @moves(number)
   }
 
-  claim @latest == old @latest
+  claim @latest == old @latest and @steps(number) == old @steps(number)
   claim every other: CaseNumber {
     other == number or @files.get(other) == (old @files).get(other)
   }
 
   erased = @moves(number)
   if not erased.is_empty() {
-    @files[number] = CaseFile { moves: [], stars: @stars(number), erased }
+    @files[number] = CaseFile { moves: [], stars: @stars(number), erased, steps: @steps(number) }
   }
 }
 

@@ -34,12 +34,13 @@ fn read_file(text: Str) -> CaseFile {
 fn gather(latest: CaseNumber?, entries: [(CaseNumber, CaseFile)?]) -> Progress {
   claim result.latest == (latest else 1)
 
-  // Whatever else is in the save, no case has fewer stars or moves than an entry gives it.
+  // Whatever else is in the save, no case has fewer stars, moves or steps than an entry gives it.
   claim every entry in entries {
     if entry is some((number, file)) {
       result.files.has(number)
         and result.stars(number) >= file.stars
         and result.moves(number).size >= file.moves.size
+        and result.steps(number).size >= file.steps.size
     }
   }
 
@@ -77,5 +78,9 @@ spec fn is_named(number: CaseNumber, entries: [(CaseNumber, CaseFile)?]) -> Bool
 // Damage can give an entry another case's number, and there's no telling which of the two is real.
 fn better_of(first: CaseFile, second: CaseFile) -> CaseFile {
   is_longer = (second.moves.size, second.erased.size) > (first.moves.size, first.erased.size)
-  CaseFile { ..(if is_longer { second } else { first }), stars: max(first.stars, second.stars) }
+  CaseFile {
+    ..(if is_longer { second } else { first }),
+    stars: max(first.stars, second.stars),
+    steps: if second.steps.size > first.steps.size { second.steps } else { first.steps },
+  }
 }

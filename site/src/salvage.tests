@@ -100,6 +100,29 @@ test "an entry that has both moves and an offer is damaged" {
   expect read_entry(`[1,{"moves":[{"sit":0}],"stars":0,"erased":[{"sit":1}]}]`) is none
 }
 
+test "a save from before there were rehearsals opens whole, with no steps" {
+  kept = read_save(
+    `{"latest":3,"files":[[1,{"moves":[],"stars":2,"erased":[{"sit":0}]}],[3,{"moves":[{"sit":1}],"stars":1,"erased":[]}]]}`
+  ) else panic("it's a save")
+  expect kept.latest == 3 and kept.files.size == 2 and not kept.was_damaged
+  expect kept.files[1] == CaseFile { stars: 2, erased: [:sit(0)], steps: [] }
+  expect kept.files[3] == CaseFile { moves: [:sit(1)], stars: 1, steps: [] }
+}
+
+// Browsers keep this text, so it has to go on meaning the same.
+test "saved steps are read, but more than eight are damage" {
+  expect read_entry(`[9,{"moves":[],"stars":0,"steps":["stay_put",{"move":{"place":["cat",2]}}]}]`)
+    == some((9, CaseFile { steps: [:stay_put, :move(:place(:cat, 2))] }))
+  count = each(8, 9)
+  steps = List.filled(count, `"stay_put"`).join(",")
+  expect (read_entry("[9,\{\"steps\":[{steps}]}]") is none) == (count == 9)
+}
+
+test "of two entries with one number, the longer rehearsal is kept beside the longer game" {
+  kept = read_save(`{"latest":1,"files":[[1,{"steps":["stay_put"]}],[1,{"moves":[{"sit":3}]}]]}`)
+  expect kept?.files.get(1) == CaseFile { moves: [:sit(3)], steps: [:stay_put] }
+}
+
 // Each of these is JSON, but would be wrong at any place in a save.
 table Junk  | written: Str {
   nothing   | "null"
@@ -115,7 +138,19 @@ table Junk  | written: Str {
   deep      | "{"[".repeat(300)}{"]".repeat(300)}"
 }
 
-type Part = entry | number | file | moves | move | chair | stars | erased | extra_item
+type Part =
+  | entry
+  | number
+  | file
+  | moves
+  | move
+  | chair
+  | stars
+  | erased
+  | steps
+  | step
+  | extra_item
+
 data Entry { file: CaseFile, damage: (Part, Junk)? }
 type Entries = List<Entry> where it.size <= 12
 
@@ -132,6 +167,8 @@ fn Entry.written(self, number: Int) -> Text {
     :chair => "[{number},\{\"moves\":[\{\"sit\":{junk}}],\"stars\":{stars}}]"
     :stars => "[{number},\{\"moves\":{moves},\"stars\":{junk}}]"
     :erased => "[{number},\{\"moves\":[],\"stars\":{stars},\"erased\":{junk}}]"
+    :steps => "[{number},\{\"moves\":{moves},\"stars\":{stars},\"steps\":{junk}}]"
+    :step => "[{number},\{\"moves\":{moves},\"stars\":{stars},\"steps\":[{junk}]}]"
     :extra_item => "[{number},{file},{junk}]"
   }
 }
