@@ -25,14 +25,28 @@ html, body { background: #101b1a; }
   --muted: #2a3e39;
   --accent: #35504a;
   --border: #33473f;
+  --trim: #6d5a2c;
 }
+
+/* A rehearsal trades the green and gold for a blueprint's colors. */
+.dark.rehearsing {
+  --primary: #8ecbff;
+  --primary-foreground: #0b1c33;
+  --card: #14294a;
+  --secondary: #24426e;
+  --muted: #24426e;
+  --accent: #2f548a;
+  --border: #2f548a;
+  --trim: #8ecbff;
+}
+.rehearsing .desk { border-style: dashed; }
 
 /* The box that holds the next thing to do, whether that's a move, a replay or the verdict. */
 .desk {
   display: grid;
   gap: 10px;
   padding: 12px 16px 16px;
-  border: 1px solid #6d5a2c;
+  border: 1px solid var(--trim);
   border-radius: 12px;
   background: var(--card);
 }

@@ -12,6 +12,7 @@ import ./help { Help, Reminder }
 import ./keys
 import ./replay { Notebook, Replay }
 import ./sound
+import ./steps { StepList }
 import ./verdict { Verdict }
 
 const config = site.Config { base: "./" }
@@ -20,7 +21,7 @@ view Page() {
   var shows_casebook = false
   var shows_help = false
 
-  <div class="dark page" on.keydown={keys.press(event)}>
+  <div class="dark page" class.rehearsing={game.is_rehearsing} on.keydown={keys.press(event)}>
     <Masthead on.casebook={@shows_casebook = true} on.help={@shows_help = true}/>
     <main>
       <div class="brief"><Brief/></div>
@@ -34,6 +35,7 @@ view Page() {
         } else {
           <Desk/>
         }
+        if game.scheme is some(scheme) { <StepList scheme={scheme}/> }
       </div>
       <div class="notes">
         if game.case.rounds.is_empty() { <Reminder/> } else { <Notebook/> }

@@ -4,7 +4,21 @@
   container-type: inline-size;
   overflow: hidden;
   border-radius: 14px;
-  box-shadow: 0 0 0 1px #6d5a2c, 0 14px 40px #0009;
+  box-shadow: 0 0 0 1px var(--trim), 0 14px 40px #0009;
+}
+
+.banner {
+  position: absolute;
+  bottom: 0;
+  left: 0;
+  margin: 0;
+  padding: 1cqw 2.4cqw;
+  border-top-right-radius: 14px;
+  background: var(--primary);
+  color: var(--primary-foreground);
+  font: 700 max(11px, 2.6cqw) var(--font-figures);
+  letter-spacing: 0.08em;
+  text-transform: uppercase;
 }
 
 button {

@@ -54,10 +54,12 @@ pub view Board() {
       mystery={game.case.mystery}
       scene={game.shown}
       is_dark={game.is_dark}
+      is_rehearsal={game.is_rehearsing}
       held={game.held}
       is_solved={game.case.is_solved() and not game.is_replaying}
       reason={game.reason}
     />
+    if game.is_rehearsing { <p class="banner">"Rehearsal"</p> }
     for chair in all_chairs { <ChairButton chair={chair}/> }
     for prop in Prop.all { <PropButton prop={prop}/> }
   </div>

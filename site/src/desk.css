@@ -1,4 +1,7 @@
-.primary { min-height: 46px; font-size: 1.1rem; font-weight: 700; }
+.choices { display: flex; gap: 6px; }
+.choices button { flex: 1; gap: 5px; min-height: 46px; padding: 0 6px; white-space: nowrap; }
+.choices .primary { font-size: 1.1rem; font-weight: 700; }
+.choices .door { flex: 0 0 6.6rem; }
 
 .tools { display: flex; gap: 6px; }
 .tools button {

@@ -1,16 +1,37 @@
 // What to do next, and the buttons to do it with.
 import icons { Icon }
 import ./game
-import ./party { suspect_count }
+import ./rehearsal { Rehearsal }
 import ./words
 
 pub view Desk() {
-  <section class="desk" aria-label="Your move">
+  <section class="desk" aria-label={if game.is_rehearsing { "Rehearsal" } else { "Your move" }}>
     <p class="prompt" role="status">{prompt()}</p>
-    <button class="primary" disabled={not game.can_start_blackout} on.click={game.lights_out()}>
-      <Icon name={icons.lightbulb_off}/>
-      "Lights out"
-    </button>
+    <div class="choices">
+      <button class="primary" disabled={not game.can_go_ahead} on.click={game.go_ahead()}>
+        if game.is_rehearsing {
+          <Icon name={icons.footprints}/>
+          "Try it"
+        } else {
+          <Icon name={icons.lightbulb_off}/>
+          "Lights out"
+        }
+      </button>
+      // It's one button both ways, so it keeps the focus, and a double click can't hit another.
+      <button
+        class="door"
+        disabled={game.is_dark}
+        on.click={if game.is_rehearsing { game.leave_rehearsal() } else { game.rehearse() }}
+      >
+        if game.is_rehearsing {
+          <Icon name={icons.log_out}/>
+          "Leave"
+        } else {
+          <Icon name={icons.drama}/>
+          "Rehearse"
+        }
+      </button>
+    </div>
     <div class="tools">
       <button id="replay" disabled={not game.can_look_back} on.click={game.replay_latest()}>
         <Icon name={icons.eye}/>
@@ -20,10 +41,12 @@ pub view Desk() {
         <Icon name={icons.undo_2}/>
         "Undo"
       </button>
-      <button disabled={not game.can_look_back} on.click={game.start_over()}>
-        <Icon name={icons.rotate_ccw}/>
-        "Start over"
-      </button>
+      if not game.is_rehearsing {
+        <button disabled={not game.can_look_back} on.click={game.start_over()}>
+          <Icon name={icons.rotate_ccw}/>
+          "Start over"
+        </button>
+      }
       <button disabled={not game.can_plan} on.click={game.ask_for_hint()}>
         <Icon name={icons.search}/>
         if game.hint?.move is none { "Hint" } else { "Show me" }
@@ -39,11 +62,30 @@ fn prompt() -> Text {
   if game.is_dark { return "Chairs scrape in the dark…" }
   if game.held is some(prop) { return "Choose an empty place for the {prop.name}." }
   if game.plan is some(move) { return "Your plan: {words.move_text(move, game.setup)}." }
+  if game.scheme is some(scheme) { return rehearsal_prompt(scheme) }
   if game.offer is some(erased) {
     return "Started over. Undo brings back {words.blackouts(erased.rounds.size)}."
   }
 
   latest = game.case.rounds.last() else return "Take any chair, or move one object on the table."
   placed = game.case.mystery.count_placed(latest.after)
-  "{placed} of {suspect_count} in place. Take a chair, move an object or stay put."
+  "{words.in_place(placed)}. Take a chair, move an object or stay put."
+}
+
+fn rehearsal_prompt(scheme: Rehearsal) -> Text {
+  imagined = scheme.imagined
+  if imagined.is_solved() {
+    return "That would do it, in {words.blackouts(imagined.rounds.size)}."
+  }
+
+  if scheme.is_blocked() {
+    return "Step {scheme.reach() + 1} is blocked. Change, move or remove it."
+  }
+
+  if not scheme.can_add() {
+    return "There’s no room for more steps. Change or remove one."
+  }
+
+  if scheme.steps.is_empty() { return "Nothing counts here. Plan a move, and try it." }
+  "Plan step {scheme.steps.size + 1}, or stay put, and try it."
 }

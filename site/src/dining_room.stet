@@ -15,6 +15,7 @@ pub view DiningRoom(
   mystery: Mystery,
   scene: Scene,
   is_dark: Bool,
+  is_rehearsal: Bool,
   held: Prop?,
   is_solved: Bool,
   reason: Reason?,
@@ -25,7 +26,7 @@ pub view DiningRoom(
     role="img"
     aria-label="A round table with eight chairs"
   >
-    <Scenery/>
+    <Scenery is_rehearsal={is_rehearsal}/>
     if reason is some(why) { <Anchor reason={why}/> }
     <clipPath id="miniature"><circle r="31"/></clipPath>
     for chair in all_chairs {

@@ -37,7 +37,7 @@ view SuspectRow(suspect: Suspect, habit: Habit) {
   live now = if game.is_replaying {
     game.shown.place_of(suspect)
   } else {
-    game.case.room().chair_of(suspect)
+    game.on_show.room().chair_of(suspect)
   }
 
   live then = game.case.mystery.old_chair(suspect)

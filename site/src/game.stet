@@ -6,6 +6,7 @@ import ./mystery { Stars }
 import ./party { Prop, Suspect, suspect_count }
 import ./progress { CaseNumber }
 import ./reasons
+import ./rehearsal { Rehearsal, Steps, step_for }
 import ./ring { Chair }
 import ./room { Move }
 import ./saved
@@ -19,10 +20,14 @@ pub type Phase =
 
 live number_in_address = progress.parse_number(router.query("case") else "")
 live saved_moves = saved.so_far.moves(@number)
+live saved_steps = saved.so_far.steps(@number)
 
 pub var number: CaseNumber = @number_in_address else saved.so_far.latest
 pub var case = saved.so_far.resume(@number)
 pub var phase = Phase.lit
+
+// The rehearsal that's open, if any. `case` stays the real game all through it.
+pub var scheme: Rehearsal? = none
 
 // The move that will be made when the lights go out. With none, the detective stays put.
 pub var plan: Move? = none
@@ -34,20 +39,29 @@ pub var hint: Hint? = none
 
 var stars_before_dark: Stars = 0
 
-pub live setup = @case.room().setup
+pub live is_rehearsing = @scheme is not none
+
+// The game, real or imagined, whose room is on the table.
+pub live on_show = @scheme?.imagined else @case
+
+pub live setup = @on_show.room().setup
 live next_move = @plan else Move.sit(@setup.detective)
 pub live is_dark = @phase is :dark(_, _)
 pub live is_replaying = @phase is :replay(_, _, _)
-pub live can_plan = @phase == :lit and not @case.is_solved()
-pub live can_start_blackout = @can_plan and @held is none
-pub live can_look_back = not @is_dark and not @case.rounds.is_empty()
+pub live can_plan = @phase == :lit and (@scheme?.can_add() else (not @case.is_solved()))
+pub live can_go_ahead = @can_plan and @held is none
+pub live can_look_back = not @is_dark and not @is_rehearsing and not @case.rounds.is_empty()
 
 // After starting over, this is the game that Undo brings back.
 pub live offer = saved.so_far.offer(@number, @case.mystery)
-pub live can_undo = @can_look_back or @offer is not none
+
+pub live can_undo = match @scheme {
+  some(scheme) => not scheme.steps.is_empty()
+  none => @can_look_back or @offer is not none
+}
 
 pub live shown = match @phase {
-  :lit => scene.planning(@case.room(), @plan)
+  :lit => scene.planning(@on_show.room(), @plan)
   :dark(round, seated) | :replay(_, round, seated) => scene.during(round, seated)
 }
 
@@ -61,6 +75,9 @@ pub live reason = if @phase is :replay(_, round, seated) and seated > 0 {
 // The player may leave at any moment of a blackout, so all through it, it's already saved, once.
 tested claim if @phase is :dark(round, _) { @saved_moves == @case.moves() + [round.move] }
 
+// A rehearsal always starts from the real game, and there's none once that's solved.
+tested claim if @scheme is some(scheme) { scheme.real == @case and not @case.is_solved() }
+
 // The address says which case is open, so that links and the Back button work. Without a number
 // that makes sense, it's given the number of the case that's showing.
 task follow_address {
@@ -70,6 +87,7 @@ task follow_address {
   saved.note_opened(wanted)
   if wanted == @number { return }
   @number = wanted
+  @scheme = none
   show_saved()
 }
 
@@ -80,6 +98,12 @@ task follow_saved_moves {
   var played = @case.moves()
   if @phase is :dark(round, _) { played.push(round.move) }
   if @saved_moves != played { show_saved() }
+}
+
+task follow_saved_steps {
+  restart on @saved_steps
+
+  if @scheme is some(scheme) and scheme.steps != @saved_steps { show(@case) }
 }
 
 // A blackout's stars are saved at once, but showing them in the dark would give the verdict away.
@@ -122,7 +146,7 @@ pub fn carry_to(chair: Chair) {
 
 // The first request gets a nudge, and the second has the move planned.
 pub fn ask_for_hint() {
-  if not @can_plan { return }
+  if not @can_plan or @is_rehearsing { return }
   if @hint?.move is some(move) {
     @plan = move
     @held = none
@@ -131,12 +155,21 @@ pub fn ask_for_hint() {
   }
 }
 
+// Makes the move that's planned: as a step in a rehearsal, and otherwise for real.
+pub fn go_ahead() {
+  if not @can_go_ahead { return }
+  if @scheme is some(scheme) {
+    keep_steps(scheme.with_added(step_for(@plan, @setup)))
+  } else {
+    lights_out()
+  }
+}
+
 // The blackout is saved at once, but the case on the page only changes when the lights come back,
 // so the ticks and the verdict wait for them.
-pub action lights_out() {
+action lights_out() {
   skip if running
 
-  if not @can_start_blackout { return }
   var next = copy @case
   if not next.play(@next_move) { return }
   @stars_before_dark = saved.so_far.stars(@number)
@@ -182,8 +215,10 @@ pub fn cancel() {
     end_replay()
   } else if @held is not none {
     let_go()
-  } else if @can_plan {
+  } else if @can_plan and @plan is not none {
     @plan = none
+  } else {
+    leave_rehearsal()
   }
 }
 
@@ -191,6 +226,7 @@ pub fn replay_latest() { start_replay(@case.rounds.size - 1) }
 
 pub fn undo() {
   if not @can_undo { return }
+  if @scheme is some(scheme) { return remove_step(scheme.steps.size - 1) }
   earlier = @offer else @case.undone()
   saved.record(@number, earlier)
   show(earlier)
@@ -202,13 +238,44 @@ pub fn start_over() {
   show(Inquiry(@case.mystery))
 }
 
+// The plan is kept, if it can be tried after the steps that are already there.
+pub fn rehearse() {
+  if @is_rehearsing or not @can_plan { return }
+  @scheme = Rehearsal(@case, @saved_steps)
+  @hint = none
+  if not @can_plan { let_go() }
+  if @plan is some(move) and not (@can_plan and @setup.allows(move)) { @plan = none }
+}
+
+pub fn leave_rehearsal() {
+  if not @is_rehearsing { return }
+  @scheme = none
+  show(@case)
+}
+
+pub fn remove_step(index: Int) {
+  if @scheme is some(scheme) { keep_steps(scheme.without(index)) }
+}
+
+fn keep_steps(steps: Steps) {
+  saved.keep_steps(@number, steps)
+  show(@case)
+}
+
 // This cuts any darkness short. Its blackout has been saved, so that isn't lost.
 fn show_saved() {
   lights_out.stop()
   show(saved.so_far.resume(@number))
 }
 
+// Whatever had been begun was meant for another room, so it's called off.
 fn show(take next: Inquiry) {
+  @scheme = if @is_rehearsing and not next.is_solved() {
+    Rehearsal(next, @saved_steps)
+  } else {
+    none
+  }
+
   @case = next
   @phase = :lit
   @plan = none

@@ -57,3 +57,29 @@ pub fn open_game(address: Str) -> BrowserTab {
   tab.visit(address)
   tab
 }
+
+// Plans each move by its keys, as in "2" or "c 3", and presses Try it. "" stays put.
+pub fn try_moves(tab: BrowserTab, moves: [Str]) {
+  for move in moves {
+    for key in move.split(' ') {
+      if not key.is_empty() { tab.press(key) }
+    }
+
+    tab.click("Try it")
+  }
+}
+
+pub fn open_rehearsal(number: Int, moves: [Str]) -> BrowserTab {
+  tab = open_game("/?case={number}")
+  tab.click("Rehearse")
+  try_moves(tab, moves)
+  tab
+}
+
+pub fn is_rehearsing(tab: BrowserTab) -> Bool { tab.count(css(".blueprint")) == 1 }
+
+pub fn listed_steps(tab: BrowserTab) -> List<Text> { tab.texts(css(".step")) }
+
+pub fn outcomes(tab: BrowserTab) -> List<Text> { tab.texts(css(".outcome")) }
+
+pub fn in_place(counts: [Int]) -> List<Text> { counts.map(count => "{count} of 6 in place") }

@@ -4,13 +4,23 @@ import ./game
 import ./party { Prop }
 import ./ring { Chair, all_chairs }
 
-pub type Order = chair(Chair) | prop(Prop) | lights_out | replay | step(Int) | cancel | undo | hint
+pub type Order =
+  | chair(Chair)
+  | prop(Prop)
+  | go_ahead
+  | rehearse
+  | replay
+  | step(Int)
+  | cancel
+  | undo
+  | hint
 
 pub const commands: List<Command<Order>> = [
   Command { id: :prop(:sherry), label: "Pick up the sherry", keys: "s" },
   Command { id: :prop(:cat), label: "Pick up the cat", keys: "c" },
   Command { id: :prop(:trifle), label: "Pick up the trifle", keys: "t" },
-  Command { id: :lights_out, label: "Lights out", keys: "l" },
+  Command { id: :go_ahead, label: "Lights out, or Try it", keys: "l" },
+  Command { id: :rehearse, label: "Rehearse", keys: "e" },
   Command { id: :undo, label: "Undo", keys: "u" },
   Command { id: :hint, label: "Hint", keys: "h" },
   Command { id: :replay, label: "Replay", keys: "r" },
@@ -31,7 +41,8 @@ pub fn press(event: KeyEvent) {
   match order {
     :chair(chair) => game.choose_chair(chair)
     :prop(prop) => game.pick_up(prop)
-    :lights_out => game.lights_out()
+    :go_ahead => game.go_ahead()
+    :rehearse => game.rehearse()
     :replay => game.replay_latest()
     :step(steps) => game.step_replay(steps)
     :cancel => game.cancel()

@@ -33,8 +33,7 @@ pub data CaseFile {
   stars: Stars = 0,
   erased: List<Move> = [],
   steps: Steps = [],
-}
-  where moves.is_empty() or erased.is_empty()
+} where moves.is_empty() or erased.is_empty()
 
 CaseFile is Json
 

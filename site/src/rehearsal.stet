@@ -87,3 +87,19 @@ pub fn Rehearsal.is_blocked(self) -> Bool { @reach() < @steps.size and not @imag
 pub fn Rehearsal.can_add(self) -> Bool {
   @steps.size < most_steps and not @is_blocked() and not @imagined.is_solved()
 }
+
+pub fn Rehearsal.with_added(self, step: Step) -> Steps {
+  require @can_add()
+  claim result == @steps + [step]
+
+  @steps + [step]
+}
+
+pub fn Rehearsal.without(self, index: Int) -> Steps {
+  require 0 <= index < @steps.size
+  claim result == @steps[..index] + @steps[index + 1..]
+
+  var steps: List<Step> = @steps
+  steps.remove(index)
+  steps
+}

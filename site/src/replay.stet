@@ -43,9 +43,7 @@ pub view Notebook() {
     for index, round in game.case.rounds key index {
       <li>
         <span class="move">"{index + 1}. {words.move_text(round.move, round.before.setup)}"</span>
-        <span class="placed">
-          "{game.case.mystery.count_placed(round.after)} of {suspect_count} in place"
-        </span>
+        <span class="placed">{words.in_place(game.case.mystery.count_placed(round.after))}</span>
         <button
           class="ghost small"
           aria-label="Replay blackout {index + 1}"

@@ -3,6 +3,7 @@ import storage
 import widgets/toasts
 import ./inquiry { Inquiry }
 import ./progress { CaseNumber, Progress }
+import ./rehearsal
 import ./salvage
 
 live slot = storage.slot(
@@ -37,3 +38,7 @@ pub fn record(number: CaseNumber, inquiry: Inquiry) {
 }
 
 pub fn start_over(number: CaseNumber) { @slot.change(it => it.start_over(number)) }
+
+pub fn keep_steps(number: CaseNumber, steps: rehearsal.Steps) {
+  @slot.change(it => it.keep_steps(number, steps))
+}

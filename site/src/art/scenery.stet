@@ -3,7 +3,7 @@ import ../party { Landmark }
 import ../ring { all_chairs }
 import ./layout
 
-pub view Scenery() {
+pub view Scenery(is_rehearsal: Bool) {
   <defs>
     <pattern
       id="parquet"
@@ -34,7 +34,7 @@ pub view Scenery() {
     </radialGradient>
   </defs>
   <rect x="-400" y="-400" width="800" height="800" fill="url(#parquet)"/>
-  <Rug/>
+  if is_rehearsal { <Blueprint/> } else { <Rug/> }
   <rect x="-400" y="-400" width="800" height="800" fill="url(#lamplight)"/>
   <Landmarks/>
   <g transform="translate(-345 345)"><Palm/></g>
@@ -55,6 +55,16 @@ pub view Scenery() {
     stroke-dasharray="0.1 8"
     stroke-linecap="round"
   />
+}
+
+// A rehearsal takes place on a plan of the room, so that it's never taken for the real thing.
+view Blueprint() {
+  <pattern id="squares" width="40" height="40" patternUnits="userSpaceOnUse">
+    <rect width="40" height="40" fill="#1f5596"/>
+    <path d="M0 0H40 M0 0V40" stroke="#8ecbff" stroke-width="2" opacity="0.45"/>
+  </pattern>
+  <rect class="blueprint" x="-400" y="-400" width="800" height="800" fill="url(#squares)"/>
+  <circle r="384" fill="none" stroke="#d6ecff" stroke-width="3" stroke-dasharray="14 10"/>
 }
 
 view Rug() {

@@ -1,0 +1,22 @@
+ol { display: grid; gap: 3px; margin: 0; padding: 0; list-style: none; }
+ol:has(li) { margin-top: 8px; }
+
+li {
+  display: flex;
+  flex-wrap: wrap;
+  justify-content: space-between;
+  gap: 0 8px;
+  margin: 0;
+  padding: 4px 8px 2px;
+  border-left: 4px solid var(--primary);
+  border-radius: 6px;
+  background: var(--card);
+  font-size: 0.95rem;
+  line-height: 1.3;
+}
+.outcome { color: var(--primary); white-space: nowrap; }
+
+.blocked { border-color: #ff9d8f; }
+.blocked .outcome { color: #ff9d8f; }
+.unreached { border-color: var(--border); }
+.unreached .step, .unreached .outcome { color: var(--faded); }
