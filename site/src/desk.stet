@@ -73,6 +73,10 @@ fn prompt() -> Text {
 }
 
 fn rehearsal_prompt(scheme: Rehearsal) -> Text {
+  if game.changing is some(index) {
+    return "Change step {index + 1}: plan a move, or stay put, and try it."
+  }
+
   imagined = scheme.imagined
   if imagined.is_solved() {
     return "That would do it, in {words.blackouts(imagined.rounds.size)}."

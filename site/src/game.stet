@@ -29,6 +29,9 @@ pub var phase = Phase.lit
 // The rehearsal that's open, if any. `case` stays the real game all through it.
 pub var scheme: Rehearsal? = none
 
+// The index of the step that Try it will replace. With none, it adds one.
+pub var changing: Int? = none
+
 // The move that will be made when the lights go out. With none, the detective stays put.
 pub var plan: Move? = none
 
@@ -42,13 +45,18 @@ var stars_before_dark: Stars = 0
 pub live is_rehearsing = @scheme is not none
 
 // The game, real or imagined, whose room is on the table.
-pub live on_show = @scheme?.imagined else @case
+pub live on_show = match (@scheme, @changing) {
+  (some(scheme), some(index)) => scheme.before(index)
+  (some(scheme), none) => scheme.imagined
+  (none, _) => @case
+}
 
 pub live setup = @on_show.room().setup
 live next_move = @plan else Move.sit(@setup.detective)
 pub live is_dark = @phase is :dark(_, _)
 pub live is_replaying = @phase is :replay(_, _, _)
-pub live can_plan = @phase == :lit and (@scheme?.can_add() else (not @case.is_solved()))
+live is_stuck = @scheme is some(scheme) and not scheme.can_add() and @changing is none
+pub live can_plan = @phase == :lit and not @on_show.is_solved() and not @is_stuck
 pub live can_go_ahead = @can_plan and @held is none
 pub live can_look_back = not @is_dark and not @is_rehearsing and not @case.rounds.is_empty()
 
@@ -158,10 +166,11 @@ pub fn ask_for_hint() {
 // Makes the move that's planned: as a step in a rehearsal, and otherwise for real.
 pub fn go_ahead() {
   if not @can_go_ahead { return }
-  if @scheme is some(scheme) {
-    keep_steps(scheme.with_added(step_for(@plan, @setup)))
-  } else {
-    lights_out()
+  step = step_for(@plan, @setup)
+  match (@scheme, @changing) {
+    (some(scheme), some(index)) => keep_steps(scheme.with_changed(index, step))
+    (some(scheme), none) => keep_steps(scheme.with_added(step))
+    (none, _) => lights_out()
   }
 }
 
@@ -217,6 +226,8 @@ pub fn cancel() {
     let_go()
   } else if @can_plan and @plan is not none {
     @plan = none
+  } else if @changing is not none {
+    show(@case)
   } else {
     leave_rehearsal()
   }
@@ -253,6 +264,17 @@ pub fn leave_rehearsal() {
   show(@case)
 }
 
+// Asking again calls the change off.
+pub fn change_step(index: Int) {
+  was_changing = @changing == index
+  show(@case)
+  if not was_changing { @changing = index }
+}
+
+pub fn swap_with_next(index: Int) {
+  if @scheme is some(scheme) { keep_steps(scheme.with_swapped(index)) }
+}
+
 pub fn remove_step(index: Int) {
   if @scheme is some(scheme) { keep_steps(scheme.without(index)) }
 }
@@ -278,6 +300,7 @@ fn show(take next: Inquiry) {
 
   @case = next
   @phase = :lit
+  @changing = none
   @plan = none
   @held = none
   @hint = none

@@ -80,7 +80,14 @@ pub fn Inquiry.undone(self) -> Inquiry {
   require @rounds.size > 0
   claim result.mystery == @mystery and result.rounds == @rounds[..@rounds.size - 1]
 
-  Inquiry { mystery: @mystery, rounds: @rounds[..@rounds.size - 1] }
+  @first(@rounds.size - 1)
+}
+
+// The case as it was after this many blackouts.
+pub fn Inquiry.first(self, count: Int) -> Inquiry {
+  require 0 <= count <= @rounds.size
+
+  Inquiry { mystery: @mystery, rounds: @rounds[..count] }
 }
 
 pub fn Inquiry.thief(self) -> Suspect? {

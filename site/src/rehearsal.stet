@@ -88,11 +88,44 @@ pub fn Rehearsal.can_add(self) -> Bool {
   @steps.size < most_steps and not @is_blocked() and not @imagined.is_solved()
 }
 
+// A step that's reached has a room before it, in which another move can be planned.
+pub fn Rehearsal.can_change(self, index: Int) -> Bool {
+  0 <= index < @steps.size and @outcome(index) != :not_reached
+}
+
+// The game as it would stand just before this step.
+pub fn Rehearsal.before(self, index: Int) -> Inquiry {
+  require @can_change(index)
+  claim result.mystery == @real.mystery
+  claim result.rounds == @imagined.rounds[..@real.rounds.size + index]
+
+  @imagined.first(@real.rounds.size + index)
+}
+
 pub fn Rehearsal.with_added(self, step: Step) -> Steps {
   require @can_add()
   claim result == @steps + [step]
 
   @steps + [step]
+}
+
+pub fn Rehearsal.with_changed(self, index: Int, step: Step) -> Steps {
+  require @can_change(index)
+  claim result == @steps[..index] + [step] + @steps[index + 1..]
+
+  var steps: List<Step> = @steps
+  steps[index] = step
+  steps
+}
+
+// This step and the next trade places.
+pub fn Rehearsal.with_swapped(self, index: Int) -> Steps {
+  require 0 <= index < @steps.size - 1
+  claim result == @steps[..index] + [@steps[index + 1], @steps[index]] + @steps[index + 2..]
+
+  var steps: List<Step> = @steps
+  steps.swap(index, index + 1)
+  steps
 }
 
 pub fn Rehearsal.without(self, index: Int) -> Steps {

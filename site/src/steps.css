@@ -20,3 +20,11 @@ li {
 .blocked .outcome { color: #ff9d8f; }
 .unreached { border-color: var(--border); }
 .unreached .step, .unreached .outcome { color: var(--faded); }
+.changing { box-shadow: 0 0 0 1px var(--primary); }
+
+.actions { display: flex; flex-basis: 100%; margin-inline: -4px; }
+.actions button { flex: 1; min-height: 26px; padding: 0 4px; font-size: 0.85rem; }
+
+@media (pointer: coarse) {
+  .actions button { min-height: 40px; }
+}

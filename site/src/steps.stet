@@ -1,4 +1,5 @@
-// A rehearsal's steps, each with its outcome.
+// A rehearsal's steps, each with its outcome and its buttons.
+import ./game
 import ./rehearsal { Outcome, Rehearsal }
 import ./words
 
@@ -6,12 +7,61 @@ pub view StepList(scheme: Rehearsal) {
   <ol aria-label="Steps">
     for index, step in scheme.steps key index {
       outcome = scheme.outcome(index)
-      <li class.blocked={outcome is :blocked(_)} class.unreached={outcome is :not_reached}>
+      <li
+        class.blocked={outcome is :blocked(_)}
+        class.unreached={outcome is :not_reached}
+        class.changing={game.changing == index}
+      >
         <span class="step">"{index + 1}. {words.step_text(step)}"</span>
         <span class="outcome">{outcome_text(outcome, scheme)}</span>
+        <StepButtons scheme={scheme} index={index}/>
       </li>
     }
   </ol>
+}
+
+view StepButtons(scheme: Rehearsal, index: Int) {
+  live last = scheme.steps.size - 1
+
+  // The focus goes with the step, so that the next press moves the same one.
+  fn move_to(to: Int) {
+    game.swap_with_next(min(index, to))
+    goes_on_earlier = to == @last or 0 < to < index
+    Window.focus(if goes_on_earlier { "earlier-{to}" } else { "later-{to}" })
+  }
+
+  <div class="actions">
+    <button
+      id="earlier-{index}"
+      class="ghost"
+      aria-label="Move step {index + 1} earlier"
+      disabled={index == 0}
+      on.click={move_to(index - 1)}
+    >
+      "Earlier"
+    </button>
+    <button
+      id="later-{index}"
+      class="ghost"
+      aria-label="Move step {index + 1} later"
+      disabled={index == @last}
+      on.click={move_to(index + 1)}
+    >
+      "Later"
+    </button>
+    <button
+      class="ghost"
+      aria-label="Change step {index + 1}"
+      aria-pressed={game.changing == index}
+      disabled={not scheme.can_change(index)}
+      on.click={game.change_step(index)}
+    >
+      "Change"
+    </button>
+    <button class="ghost" aria-label="Remove step {index + 1}" on.click={game.remove_step(index)}>
+      "Remove"
+    </button>
+  </div>
 }
 
 fn outcome_text(outcome: Outcome, scheme: Rehearsal) -> Text {
