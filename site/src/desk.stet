@@ -33,7 +33,7 @@ pub view Desk() {
       </button>
     </div>
     <div class="tools">
-      <button id="replay" disabled={not game.can_look_back} on.click={game.replay_latest()}>
+      <button id="replay" disabled={not game.can_replay} on.click={game.replay_latest()}>
         <Icon name={icons.eye}/>
         "Replay"
       </button>
@@ -42,12 +42,12 @@ pub view Desk() {
         "Undo"
       </button>
       if not game.is_rehearsing {
-        <button disabled={not game.can_look_back} on.click={game.start_over()}>
+        <button disabled={not game.can_start_over} on.click={game.start_over()}>
           <Icon name={icons.rotate_ccw}/>
           "Start over"
         </button>
       }
-      <button disabled={not game.can_plan} on.click={game.ask_for_hint()}>
+      <button disabled={not game.can_get_hint} on.click={game.ask_for_hint()}>
         <Icon name={icons.search}/>
         if game.hint?.move is none { "Hint" } else { "Show me" }
       </button>

@@ -51,6 +51,9 @@ pub live on_show = match (@scheme, @changing) {
   (none, _) => @case
 }
 
+// The real blackouts, and then those of the steps that run.
+live rounds = @scheme?.imagined.rounds else @case.rounds
+
 pub live setup = @on_show.room().setup
 live next_move = @plan else Move.sit(@setup.detective)
 pub live is_dark = @phase is :dark(_, _)
@@ -58,14 +61,18 @@ pub live is_replaying = @phase is :replay(_, _, _)
 live is_stuck = @scheme is some(scheme) and not scheme.can_add() and @changing is none
 pub live can_plan = @phase == :lit and not @on_show.is_solved() and not @is_stuck
 pub live can_go_ahead = @can_plan and @held is none
-pub live can_look_back = not @is_dark and not @is_rehearsing and not @case.rounds.is_empty()
+pub live can_start_over = not @is_dark and not @is_rehearsing and not @case.rounds.is_empty()
+pub live can_replay = not @is_dark and (@scheme?.reach() else @case.rounds.size) > 0
+
+pub live can_get_hint =
+  @can_plan or (@phase == :lit and not @on_show.is_solved() and @hint?.move is none)
 
 // After starting over, this is the game that Undo brings back.
 pub live offer = saved.so_far.offer(@number, @case.mystery)
 
 pub live can_undo = match @scheme {
   some(scheme) => not scheme.steps.is_empty()
-  none => @can_look_back or @offer is not none
+  none => @can_start_over or @offer is not none
 }
 
 pub live shown = match @phase {
@@ -154,12 +161,12 @@ pub fn carry_to(chair: Chair) {
 
 // The first request gets a nudge, and the second has the move planned.
 pub fn ask_for_hint() {
-  if not @can_plan or @is_rehearsing { return }
+  if not @can_get_hint { return }
   if @hint?.move is some(move) {
     @plan = move
     @held = none
   } else {
-    @hint = hints.hint_for(@case)
+    @hint = hints.hint_for(@on_show)
   }
 }
 
@@ -196,7 +203,7 @@ action lights_out() {
 
 // The plan is kept, so that a player can check a reason and then go on.
 pub fn start_replay(index: Int) {
-  round = @case.rounds.get(index) else return
+  round = @rounds.get(index) else return
   if @is_dark { return }
   @held = none
   @phase = :replay(index + 1, round, 0)
@@ -233,7 +240,11 @@ pub fn cancel() {
   }
 }
 
-pub fn replay_latest() { start_replay(@case.rounds.size - 1) }
+pub fn replay_latest() {
+  if @can_replay { start_replay(@rounds.size - 1) }
+}
+
+pub fn replay_step(index: Int) { start_replay(@case.rounds.size + index) }
 
 pub fn undo() {
   if not @can_undo { return }
@@ -244,7 +255,7 @@ pub fn undo() {
 }
 
 pub fn start_over() {
-  if not @can_look_back { return }
+  if not @can_start_over { return }
   saved.start_over(@number)
   show(Inquiry(@case.mystery))
 }

@@ -1,5 +1,7 @@
 import test_tabs { css }
-import ./helpers { drawn_place, lights_out, prompt, open_game }
+import ./helpers {
+  drawn_place, lights_out, listed_steps, prompt, open_game, open_rehearsal, take_chair, try_moves,
+}
 import ./stories { stories }
 
 test "following the hints solves each case in par" {
@@ -71,4 +73,48 @@ test "a hint is about the room as it is now" with test_tabs {
   ]
   tab.click("Start over")
   expect tab.count(css(".hint")) == 0 and tab.texts(css(".tally")) == ["0 blackouts · par 1"]
+}
+
+test "in a rehearsal, a hint counts the steps against par" with test_tabs {
+  tab = open_rehearsal(3, ["1"])
+  tab.click("Hint")
+  expect tab.texts(css(".hint")) == ["You can finish in 1 blackout. Think about the cat."]
+  tab.press("u")
+  try_moves(tab, ["", "1"])
+  tab.click("Hint")
+  expect tab.texts(css(".hint")) == [
+    "Par is out of reach unless you undo, but you can finish in 1 blackout. Think about the cat.",
+  ]
+  for button in ["Show me", "Try it"] { tab.click(button) }
+  expect prompt(tab) == "That would do it, in 3 blackouts." and tab.is_disabled("Hint")
+  tab.press("h")
+  expect tab.count(css(".hint")) == 0
+}
+
+test "in a change, a hint counts the real blackouts and only the steps before it" with test_tabs {
+  tab = open_game("/?case=3")
+  take_chair(tab, 1)
+  tab.click("Rehearse")
+  try_moves(tab, ["", "c 3"])
+  for button in ["Change step 1", "Hint"] { tab.click(button) }
+  expect tab.texts(css(".hint")) == ["You can finish in 1 blackout. Think about the cat."]
+  for button in ["Change step 2", "Hint"] { tab.click(button) }
+  expect tab.texts(css(".hint"))[0].starts_with("Par is out of reach")
+  tab.click("Leave")
+  expect tab.count(css(".hint")) == 0
+}
+
+test "while no step can be added, a hint nudges but plans nothing" with test_tabs {
+  tab = open_rehearsal(3, ["1", "s 3", "s 4", "c 3"])
+  tab.click("Remove step 3")
+  tab.press("h")
+  expect tab.count(css(".hint")) == 1 and tab.is_disabled("Show me")
+  tab.press("h")
+  expect prompt(tab).starts_with("Step 3 is blocked")
+}
+
+test "a hint to do nothing is tried as staying put" with test_tabs {
+  tab = open_rehearsal(8, ["1"])
+  for button in ["Hint", "Show me", "Try it"] { tab.click(button) }
+  expect listed_steps(tab) == ["1. Take chair 1", "2. Stay put"]
 }

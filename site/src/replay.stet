@@ -7,9 +7,17 @@ import ./party { suspect_count }
 import ./words
 
 pub view Replay(number: Int, round: Round, seated: Int) {
+  live step = number - game.case.rounds.size
+
   <section class="desk" aria-label="Replay">
     <p class="caption">
-      <span>"Blackout {number}, with the lights on"</span>
+      <span>
+        if @step > 0 {
+          "Step {@step} of the rehearsal"
+        } else {
+          "Blackout {number}, with the lights on"
+        }
+      </span>
       <span>"{seated} of {suspect_count} seated"</span>
     </p>
     <div class="account" role="status">

@@ -1,6 +1,7 @@
 import test_tabs { BrowserTab, css }
 import ./helpers {
-  drawn_chair, drawn_place, drawn_seating, lights_out, move_prop, prompt, open_game,
+  drawn_chair, drawn_place, drawn_seating, lights_out, move_prop, prompt, open_game, open_rehearsal,
+  is_rehearsing, listed_steps, try_moves,
 }
 
 with test_tabs
@@ -127,4 +128,40 @@ test "a replay says which blackout it is, and how many have sat down" {
   for _ in 0..2 { tab.click("Next") }
   expect tab.texts(css(".desk .caption span"))
     == ["Blackout 1, with the lights on", "2 of 6 seated"]
+}
+
+test "a step that runs has a replay, and the rehearsal is still open afterward" {
+  tab = open_rehearsal(3, ["1"])
+  tab.click("Replay step 1")
+  for _ in 0..2 { tab.click("Next") }
+  expect tab.texts(css(".account h3, .account p")) == [
+    "The Bishop takes chair 5",
+    "He avoids you, and you are in chair 1. The farthest free chair is 5, which is 4 places away.",
+  ]
+  if each(true, false) { tab.click("Close") } else { tab.press("escape") }
+  expect is_rehearsing(tab) and listed_steps(tab) == ["1. Take chair 1"]
+}
+
+test "steps are replayed under their own numbers, apart from the real blackouts" {
+  tab = after_taking_chair(4)
+  for key in ["e", "r"] { tab.press(key) }
+  expect tab.is_disabled("Replay")
+  try_moves(tab, ["c 5", "c 2", "s 5"])
+  tab.click("Move step 3 earlier")
+  expect tab.is_disabled("Replay step 2") and tab.is_disabled("Replay step 3")
+  tab.press("r")
+  expect tab.texts(css(".desk .caption span"))[0] == "Step 1 of the rehearsal"
+  expect tab.has_text(css(".account p"), "Your move was: Move the cat to chair 5.")
+  tab.click("Replay blackout 1")
+  expect tab.texts(css(".desk .caption span"))[0] == "Blackout 1, with the lights on"
+  expect tab.has_text(css(".account p"), "Your move was: Take chair 4.")
+}
+
+test "a step's replay is called off when another tab changes the steps or the game" {
+  (tab, other) = (open_rehearsal(9, ["2"]), open_game("/?case=9"))
+  tab.press("r")
+  expect tab.is_visible("Everyone stands")
+  if each(true, false) { other.press("e") }
+  other.press("l")
+  expect not tab.is_visible("Everyone stands") and is_rehearsing(tab)
 }

@@ -61,6 +61,14 @@ view StepButtons(scheme: Rehearsal, index: Int) {
     <button class="ghost" aria-label="Remove step {index + 1}" on.click={game.remove_step(index)}>
       "Remove"
     </button>
+    <button
+      class="ghost"
+      aria-label="Replay step {index + 1}"
+      disabled={index >= scheme.reach()}
+      on.click={game.replay_step(index)}
+    >
+      "Replay"
+    </button>
   </div>
 }
 
