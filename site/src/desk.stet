@@ -17,6 +17,12 @@ pub view Desk() {
           "Lights out"
         }
       </button>
+      if game.scheme is some(scheme) {
+        <button class="play" disabled={not scheme.can_play()} on.click={game.play_rehearsal()}>
+          <Icon name={icons.lightbulb_off}/>
+          "Play it"
+        </button>
+      }
       // It's one button both ways, so it keeps the focus, and a double click can't hit another.
       <button
         class="door"

@@ -13,9 +13,10 @@ import ./saved
 import ./scene
 import ./sound
 
+// One darkness can hold several blackouts, if a rehearsal is played. It's the last that's seen.
 pub type Phase =
   | lit
-  | dark(round: Round, seated: Int)
+  | dark(earlier: List<Move>, round: Round, seated: Int)
   | replay(number: Int, round: Round, seated: Int)
 
 live number_in_address = progress.parse_number(router.query("case") else "")
@@ -56,7 +57,7 @@ live rounds = @scheme?.imagined.rounds else @case.rounds
 
 pub live setup = @on_show.room().setup
 live next_move = @plan else Move.sit(@setup.detective)
-pub live is_dark = @phase is :dark(_, _)
+pub live is_dark = @phase is :dark(_, _, _)
 pub live is_replaying = @phase is :replay(_, _, _)
 live is_stuck = @scheme is some(scheme) and not scheme.can_add() and @changing is none
 pub live can_plan = @phase == :lit and not @on_show.is_solved() and not @is_stuck
@@ -77,7 +78,7 @@ pub live can_undo = match @scheme {
 
 pub live shown = match @phase {
   :lit => scene.planning(@on_show.room(), @plan)
-  :dark(round, seated) | :replay(_, round, seated) => scene.during(round, seated)
+  :dark(_, round, seated) | :replay(_, round, seated) => scene.during(round, seated)
 }
 
 // In a replay, this is why the latest suspect to sit down chose that chair.
@@ -88,7 +89,9 @@ pub live reason = if @phase is :replay(_, round, seated) and seated > 0 {
 }
 
 // The player may leave at any moment of a blackout, so all through it, it's already saved, once.
-tested claim if @phase is :dark(round, _) { @saved_moves == @case.moves() + [round.move] }
+tested claim if @phase is :dark(earlier, round, _) {
+  @saved_moves == @case.moves() + earlier + [round.move]
+}
 
 // A rehearsal always starts from the real game, and there's none once that's solved.
 tested claim if @scheme is some(scheme) { scheme.real == @case and not @case.is_solved() }
@@ -111,7 +114,7 @@ task follow_saved_moves {
   restart on @saved_moves
 
   var played = @case.moves()
-  if @phase is :dark(round, _) { played.push(round.move) }
+  if @phase is :dark(earlier, round, _) { played.extend(earlier + [round.move]) }
   if @saved_moves != played { show_saved() }
 }
 
@@ -181,18 +184,32 @@ pub fn go_ahead() {
   }
 }
 
-// The blackout is saved at once, but the case on the page only changes when the lights come back,
-// so the ticks and the verdict wait for them.
-action lights_out() {
-  skip if running
-
+fn lights_out() {
   var next = copy @case
   if not next.play(@next_move) { return }
   @stars_before_dark = saved.so_far.stars(@number)
   saved.record(@number, next)
-  round = next.rounds[next.rounds.size - 1]
+  darken(next)
+}
+
+pub fn play_rehearsal() {
+  played = copy @scheme else return
+  if not played.can_play() { return }
+  @stars_before_dark = saved.so_far.stars(@number)
+  saved.play_out(@number, played)
+  leave_rehearsal()
+  darken(played.imagined)
+}
+
+// The blackouts have been saved, but the case on the page only changes when the lights come back,
+// so the ticks and the verdict wait for them.
+action darken(next: Inquiry) {
+  skip if running
+
+  last = next.rounds.size - 1
+  earlier = next.rounds[@case.rounds.size..last].map(round => round.move)
   for seated in 0..=suspect_count {
-    @phase = :dark(round, seated)
+    @phase = :dark(earlier, next.rounds[last], seated)
     if seated == 0 { sound.lights_out() } else { sound.sit_down(seated - 1) }
     await sleep(if seated == 0 or seated == suspect_count { 650ms } else { 380ms })
   }
@@ -297,7 +314,7 @@ fn keep_steps(steps: Steps) {
 
 // This cuts any darkness short. Its blackout has been saved, so that isn't lost.
 fn show_saved() {
-  lights_out.stop()
+  darken.stop()
   show(saved.so_far.resume(@number))
 }
 

@@ -3,7 +3,7 @@ import json { Json }
 import ./cold_cases { cold_case }
 import ./inquiry { Inquiry, resumes_exactly }
 import ./mystery { Mystery, Stars }
-import ./rehearsal { Steps }
+import ./rehearsal { Rehearsal, Steps }
 import ./room { Move }
 import ./stories { stories }
 
@@ -112,6 +112,24 @@ pub fn Progress.keep_steps(edit self, number: CaseNumber, steps: Steps) {
   }
 
   @files.get_or_insert(number, CaseFile {}).steps = steps
+}
+
+// Makes real blackouts of the steps that run.
+pub fn Progress.play_out(edit self, number: CaseNumber, rehearsal: Rehearsal) {
+  require rehearsal.can_play()
+
+  // The case is then the very game that was rehearsed, with every seating that it showed.
+  claim if rehearsal.real.mystery == mystery_of(number) { @resume(number) == rehearsal.imagined }
+  claim @stars(number) == max(rehearsal.imagined.stars(), old @stars(number))
+
+  // The rehearsal is emptied, any offer ends, and nothing else changes.
+  claim @steps(number).is_empty() and @erased(number).is_empty() and @latest == old @latest
+  claim every other: CaseNumber {
+    other == number or @files.get(other) == (old @files).get(other)
+  }
+
+  @record(number, rehearsal.imagined.moves(), rehearsal.imagined.stars())
+  @keep_steps(number, [])
 }
 
 pub fn Progress.start_over(edit self, number: CaseNumber) {

@@ -88,6 +88,8 @@ pub fn Rehearsal.can_add(self) -> Bool {
   @steps.size < most_steps and not @is_blocked() and not @imagined.is_solved()
 }
 
+pub fn Rehearsal.can_play(self) -> Bool { not @steps.is_empty() and not @is_blocked() }
+
 // A step that's reached has a room before it, in which another move can be planned.
 pub fn Rehearsal.can_change(self, index: Int) -> Bool {
   0 <= index < @steps.size and @outcome(index) != :not_reached

@@ -3,7 +3,7 @@ import storage
 import widgets/toasts
 import ./inquiry { Inquiry }
 import ./progress { CaseNumber, Progress }
-import ./rehearsal
+import ./rehearsal { Rehearsal }
 import ./salvage
 
 live slot = storage.slot(
@@ -41,4 +41,8 @@ pub fn start_over(number: CaseNumber) { @slot.change(it => it.start_over(number)
 
 pub fn keep_steps(number: CaseNumber, steps: rehearsal.Steps) {
   @slot.change(it => it.keep_steps(number, steps))
+}
+
+pub fn play_out(number: CaseNumber, scheme: Rehearsal) {
+  @slot.change(it => it.play_out(number, scheme))
 }

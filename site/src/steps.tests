@@ -146,6 +146,7 @@ test "removing a step can block the next, which can then be changed, and it all 
   expect outcomes(tab) == ["Blocked by the trifle", "Not reached", "Not reached"]
   expect drawn_seating(tab) == [1, 4, 8, 2, 5, 6] and tab.is_disabled("Try it")
   expect prompt(tab) == "Step 1 is blocked. Change, move or remove it."
+    and tab.is_disabled("Play it")
   expect tab.is_disabled("Change step 2") and tab.is_enabled("Move step 2 earlier")
   tab.click("Change step 1")
   try_moves(tab, ["c 3"])
