@@ -50,6 +50,17 @@ pub view Help(on.close) {
       "Surprised? " <b>"Replay"</b> " shows the reason for every choice, with the lights on. "
       "Undo and hints are free. Par is the fewest blackouts possible, and earns three stars."
     </p>
+    <h3>"Rehearsing"</h3>
+    <p>
+      <b>"Rehearse"</b> " lets you work out a scheme with the lights on, where nothing counts. "
+      "Plan a move as usual, and " <b>"Try it"</b> " adds it as a step and shows the outcome. "
+      "You can have eight steps, and move, change, remove or replay them. Undo removes the last. "
+      "A step is blocked if it would put an object where one stands."
+    </p>
+    <p>
+      <b>"Play it"</b> " makes real blackouts of the steps that run, so long as none is blocked. "
+      <b>"Leave"</b> " goes back to the real game, and keeps your steps for later."
+    </p>
     <div class="wide-only">
       <h3>"Keys"</h3>
       <p>

@@ -62,3 +62,13 @@ test "keys don't reach the game while the help is open" {
   for key in ["4", "escape"] { tab.press(key) }
   expect not tab.is_visible(role(:dialog)) and prompt(tab).starts_with("Take any chair")
 }
+
+test "the help explains rehearsing, and lists its keys" {
+  tab = open_game("/")
+  tab.click("How to play")
+  for words in ["work out a scheme", "Play it makes real blackouts", "Leave goes back"] {
+    expect tab.has_text(role(:dialog), words)
+  }
+
+  expect tab.has_text(css(".keys"), "Rehearse") and tab.has_text(css(".keys"), "Try it")
+}
