@@ -53,6 +53,7 @@ pub view Board() {
     <DiningRoom
       mystery={game.case.mystery}
       scene={game.shown}
+      ticked={game.ticked}
       is_dark={game.is_dark}
       is_rehearsal={game.is_rehearsing}
       held={game.held}

@@ -1,6 +1,9 @@
 // A blackout counts from the moment that the lights go out.
 import test_tabs { BrowserTab, css, wait }
-import ./helpers { drawn_seating, heading, open_case, open_game, prompt, stars_in_casebook }
+import ./helpers {
+  drawn_seating, heading, open_case, open_game, open_rehearsal, prompt, stars_in_casebook,
+  take_chair,
+}
 
 with test_tabs
 
@@ -55,4 +58,29 @@ test "a blackout counts if the page is closed at any moment of it" {
   wait(each(0ms, 700ms, 3190ms, 3210ms))
   tab.close()
   expect open_game("/").texts(css(".move")) == ["1. Take chair 2"]
+}
+
+fn ticks(tab: BrowserTab) -> List<Text> { tab.texts(css(".plate:has(.tick) .chair-number")) }
+
+test "the plates keep the ticks that they had until the lights come back" {
+  tab = open_game("/")
+  take_chair(tab, 4)
+  spend_a_second_in_the_dark(tab, 1)
+  for _ in 0..7 {
+    wait(300ms)
+    expect ticks(tab) == ["2", "3", "6", "7"]
+  }
+
+  wait(1s)
+  expect ticks(tab) == ["2", "3", "5", "6", "7", "8"]
+}
+
+test "the ticks of a rehearsal that's played wait for the lights too" {
+  tab = open_rehearsal(3, ["1", "c 3"])
+  expect ticks(tab).size == 6
+  tab.click("Play it")
+  wait(3s)
+  expect ticks(tab) == []
+  wait(1s)
+  expect ticks(tab).size == 6
 }

@@ -14,6 +14,7 @@ import ./workings { Anchor, Workings }
 pub view DiningRoom(
   mystery: Mystery,
   scene: Scene,
+  ticked: Scene,
   is_dark: Bool,
   is_rehearsal: Bool,
   held: Prop?,
@@ -31,7 +32,7 @@ pub view DiningRoom(
     <clipPath id="miniature"><circle r="31"/></clipPath>
     for chair in all_chairs {
       owner = Suspect.all.first_where(suspect => mystery.old_chair(suspect) == chair)
-      is_right = owner is some(suspect) and scene.is_seated_in(suspect, chair)
+      is_right = owner is some(suspect) and ticked.is_seated_in(suspect, chair)
       <Plate chair={chair} owner={owner} is_right={is_right}/>
     }
     for prop in Prop.all {

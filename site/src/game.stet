@@ -81,6 +81,9 @@ pub live shown = match @phase {
   :dark(_, round, seated) | :replay(_, round, seated) => scene.during(round, seated)
 }
 
+// The plates are ticked for this scene. In the dark it stands still, so that no tick comes early.
+pub live ticked = if @is_dark { scene.planning(@case.room(), @plan) } else { @shown }
+
 // In a replay, this is why the latest suspect to sit down chose that chair.
 pub live reason = if @phase is :replay(_, round, seated) and seated > 0 {
   some(reasons.explain(Suspect.all[seated - 1], @case.mystery.habits, round.before, round.move))
