@@ -33,7 +33,8 @@ pub view DiningRoom(
     for chair in all_chairs {
       owner = Suspect.all.first_where(suspect => mystery.old_chair(suspect) == chair)
       is_right = owner is some(suspect) and ticked.is_seated_in(suspect, chair)
-      <Plate chair={chair} owner={owner} is_right={is_right}/>
+      has_jewels = is_solved and chair == mystery.jewel_case()
+      <Plate chair={chair} owner={owner} is_right={is_right} has_jewels={has_jewels}/>
     }
     for prop in Prop.all {
       <Glide chair={scene.setup.place_of(prop)} radius={layout.prop_radius} data-prop={prop.name}>
@@ -99,7 +100,10 @@ view Darkness(scene: Scene, is_dark: Bool) {
 }
 
 // A plate has a miniature of whoever sat there on the night.
-view Plate(chair: Chair, owner: Suspect?, is_right: Bool) {
+view Plate(chair: Chair, owner: Suspect?, is_right: Bool, has_jewels: Bool) {
+  // The jewel case covers the plate, so the number steps aside, and further to clear a corner.
+  live aside = if not has_jewels { 35 } else if chair % 2 == 0 { 57 } else { 72 }
+
   <g
     class="plate"
     transform={layout.translate(chair, layout.plate_radius)}
@@ -115,7 +119,7 @@ view Plate(chair: Chair, owner: Suspect?, is_right: Bool) {
       <circle r="34" fill="#fffdf6" stroke="#c9b68a" stroke-width="2"/>
       <circle r="22" fill="none" stroke="#e6dcc2" stroke-width="2"/>
     }
-    <g class="chair-number" transform={beside_plate(chair, -35)}>
+    <g class="chair-number" transform={beside_plate(chair, -@aside)}>
       <circle r="14"/>
       <text>"{chair + 1}"</text>
     </g>

@@ -20,17 +20,31 @@ pub view Workings(reason: Reason) {
   }
   for chair in reason.free {
     at = layout.point(chair, layout.chair_radius)
+    (across, down) = label_offset(chair, chair == reason.chosen)
     <g
       class="gap"
       class.chosen={chair == reason.chosen}
       class.tied={reason.tied.has(chair)}
       data-chair={chair + 1}
-      transform="translate({at.x} {at.y + (if chair == reason.chosen { 52.0 } else { 0.0 })})"
+      transform="translate({at.x + across} {at.y + down})"
     >
-      <rect x="-55" y="-16" width="110" height="32" rx="16"/>
+      <rect x="-50" y="-16" width="100" height="32" rx="16"/>
       <text>"{distance(chair, reason.wish.anchor)} away"</text>
     </g>
   }
+}
+
+// A chair's label lies on it, unless someone has just sat down there. Then it goes to a side that's
+// clear of their name, of the table, and of anyone who is standing.
+table label_offset(chair: Chair, is_taken: Bool) -> (F64, F64) {
+  0      | false => (-12.0, 0.0)
+  _      | false => (0.0, 0.0)
+  0      | true  => (-12.0, -82.0)
+  1 or 2 | true  => (0.0, -82.0)
+  3      | true  => (102.0, 0.0)
+  4      | true  => (14.0, 82.0)
+  5 or 6 | true  => (0.0, 82.0)
+  _      | true  => (-102.0, 0.0)
 }
 
 view ClockwiseArrow(from: Chair, to: Chair) {
