@@ -39,6 +39,7 @@ html, body { background: #101b1a; }
   --border: #2f548a;
   --trim: #8ecbff;
 }
+.rehearsing .primary:enabled:hover { background: #b3dcff; }
 .rehearsing .desk { border-style: dashed; }
 
 /* The box that holds the next thing to do, whether that's a move, a replay or the verdict. */
@@ -51,6 +52,10 @@ html, body { background: #101b1a; }
   background: var(--card);
 }
 .desk p { margin: 0; line-height: 1.35; }
+
+@media (max-width: 480px), (orientation: landscape) and (max-height: 520px) {
+  .desk { gap: 6px; padding: 8px 12px 10px; }
+}
 
 .buttons { display: flex; flex-wrap: wrap; gap: 8px; }
 .buttons button { min-height: 44px; font-size: 1rem; }

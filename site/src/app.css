@@ -38,3 +38,29 @@ main {
   main { grid-template: "brief" "picture" "moves" "suspects" "notes" / minmax(0, 1fr); }
   .picture { position: static; }
 }
+
+/* On a phone, the whole table has to share the screen with the desk, or with a replay. */
+@media (max-width: 480px), (orientation: landscape) and (max-height: 520px) {
+  header { min-height: 46px; }
+  h1 { font-size: 1.05rem; }
+  main { gap: 8px; }
+}
+
+@media (orientation: landscape) and (max-height: 520px) {
+  .page {
+    --picture-size: min(100dvh - 16px, 50vw);
+    max-width: calc(var(--picture-size) + 560px);
+    padding: 0 10px 8px;
+  }
+  header { margin-left: calc(var(--picture-size) + 14px); }
+  main {
+    grid-template:
+      "picture brief" auto
+      "picture moves" auto
+      "picture suspects" auto
+      "picture notes" 1fr / var(--picture-size) minmax(0, 1fr);
+    gap: 0 14px;
+  }
+  .brief, .moves, .suspects { margin-bottom: 8px; }
+  .picture { position: fixed; top: 8px; width: var(--picture-size); }
+}

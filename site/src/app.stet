@@ -21,11 +21,20 @@ view Page() {
   var shows_casebook = false
   var shows_help = false
 
+  // On a small screen, the button that begins either of these may be far below the table.
+  task bring_back_the_table {
+    restart on game.phase, game.changing
+
+    if not game.is_replaying and game.changing is none { return }
+    Window.scroll_into_view("picture")
+    Window.scroll_into_view("desk")
+  }
+
   <div class="dark page" class.rehearsing={game.is_rehearsing} on.keydown={keys.press(event)}>
     <Masthead on.casebook={@shows_casebook = true} on.help={@shows_help = true}/>
     <main>
       <div class="brief"><Brief/></div>
-      <div class="picture"><Board/></div>
+      <div id="picture" class="picture"><Board/></div>
       <div class="suspects"><Suspects/></div>
       <div class="moves">
         if game.phase is :replay(number, round, seated) {

@@ -5,7 +5,7 @@ import ./rehearsal { Rehearsal }
 import ./words
 
 pub view Desk() {
-  <section class="desk" aria-label={if game.is_rehearsing { "Rehearsal" } else { "Your move" }}>
+  <section id="desk" class="desk" aria-label={if game.is_rehearsing { "Rehearsal" } else { "Your move" }}>
     <p class="prompt" role="status">{prompt()}</p>
     <div class="choices">
       <button class="primary" disabled={not game.can_go_ahead} on.click={game.go_ahead()}>

@@ -42,3 +42,8 @@ ol { display: grid; gap: 3px; padding: 0; list-style: none; }
   white-space: nowrap;
 }
 .right { color: var(--green); }
+
+@media (max-width: 480px), (orientation: landscape) and (max-height: 520px) {
+  h2 { font-size: 1.15rem; line-height: 1.25; }
+  .tally, .brief > p { font-size: 0.9rem; line-height: 1.25; }
+}

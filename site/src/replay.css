@@ -13,3 +13,8 @@ li {
 li + li { border-top: 1px solid var(--border); }
 .move { flex: 1; }
 .placed { color: var(--faded); white-space: nowrap; }
+
+@media (max-width: 480px), (orientation: landscape) and (max-height: 520px) {
+  .account { font-size: 0.92rem; }
+  h3 { font-size: 1.05rem; line-height: 1.3; }
+}

@@ -9,7 +9,7 @@ import ./words
 pub view Replay(number: Int, round: Round, seated: Int) {
   live step = number - game.case.rounds.size
 
-  <section class="desk" aria-label="Replay">
+  <section id="desk" class="desk" aria-label="Replay">
     <p class="caption">
       <span>
         if @step > 0 {
