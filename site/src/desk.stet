@@ -18,7 +18,8 @@ pub view Desk() {
         }
       </button>
       if game.scheme is some(scheme) {
-        <button class="play" disabled={not scheme.can_play()} on.click={game.play_rehearsal()}>
+        // Change may scroll this under the pointer, so the second half of a double click is ignored.
+        <button class="play" disabled={not scheme.can_play()} on.click={if event.click_count < 2 { game.play_rehearsal() }}>
           <Icon name={icons.lightbulb_off}/>
           "Play it"
         </button>

@@ -58,7 +58,12 @@ view StepButtons(scheme: Rehearsal, index: Int) {
     >
       "Change"
     </button>
-    <button class="ghost" aria-label="Remove step {index + 1}" on.click={game.remove_step(index)}>
+    // The next step slides under the pointer, and a double click mustn't take that too.
+    <button
+      class="ghost"
+      aria-label="Remove step {index + 1}"
+      on.click={if event.click_count < 2 { game.remove_step(index) }}
+    >
       "Remove"
     </button>
     <button
