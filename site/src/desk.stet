@@ -5,7 +5,11 @@ import ./rehearsal { Rehearsal }
 import ./words
 
 pub view Desk() {
-  <section id="desk" class="desk" aria-label={if game.is_rehearsing { "Rehearsal" } else { "Your move" }}>
+  <section
+    id="desk"
+    class="desk"
+    aria-label={if game.is_rehearsing { "Rehearsal" } else { "Your move" }}
+  >
     <p class="prompt" role="status">{prompt()}</p>
     <div class="choices">
       <button class="primary" disabled={not game.can_go_ahead} on.click={game.go_ahead()}>
@@ -18,8 +22,13 @@ pub view Desk() {
         }
       </button>
       if game.scheme is some(scheme) {
-        // Change may scroll this under the pointer, so the second half of a double click is ignored.
-        <button class="play" disabled={not scheme.can_play()} on.click={if event.click_count < 2 { game.play_rehearsal() }}>
+        // Change may scroll this under the pointer, so the second half of a double click is
+        // ignored.
+        <button
+          class="play"
+          disabled={not scheme.can_play()}
+          on.click={if event.click_count < 2 { game.play_rehearsal() }}
+        >
           <Icon name={icons.lightbulb_off}/>
           "Play it"
         </button>
