@@ -33,7 +33,7 @@ pub var scheme: Rehearsal? = none
 // The index of the step that Try it will replace. With none, it adds one.
 pub var changing: Int? = none
 
-// The move that will be made when the lights go out. With none, the detective stays put.
+// The move that will be made next, or tried. With none, the detective stays put.
 pub var plan: Move? = none
 
 // An object that has been picked up, and has yet to be put down.
@@ -315,7 +315,7 @@ fn keep_steps(steps: Steps) {
   show(@case)
 }
 
-// This cuts any darkness short. Its blackout has been saved, so that isn't lost.
+// This cuts any darkness short. Its blackouts have been saved, so they aren't lost.
 fn show_saved() {
   darken.stop()
   show(saved.so_far.resume(@number))

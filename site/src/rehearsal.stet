@@ -1,8 +1,9 @@
 // A scheme that's tried out from the real room, without being played.
 import json { Json }
+import ./blackout { blackout }
 import ./inquiry { Inquiry, Round }
 import ./party { Prop }
-import ./room { Move, Setup }
+import ./room { Move, Room, Setup }
 
 pub const most_steps = 8
 
@@ -73,6 +74,17 @@ pub fn Rehearsal.reach(self) -> Int { @imagined.rounds.size - @real.rounds.size 
 
 pub fn Rehearsal.outcome(self, index: Int) -> Outcome {
   require 0 <= index < @steps.size
+  claim never panics
+
+  // The steps that run come first, and each shows its own blackout.
+  claim (result is :runs(_)) == (index < @reach())
+  claim if result is :runs(round) { round == @imagined.rounds[@real.rounds.size + index] }
+
+  // Only the step after those can be blocked, and what it names is really standing there.
+  claim (result is :blocked(_)) == (index == @reach() and not @imagined.is_solved())
+  claim if result is :blocked(obstacle) {
+    @steps[index] is :move(:place(_, chair)) and @imagined.room().setup.place_of(obstacle) == chair
+  }
 
   if index < @reach() { return :runs(@imagined.rounds[@real.rounds.size + index]) }
   if index > @reach() or @imagined.is_solved() { return :not_reached }
@@ -82,7 +94,11 @@ pub fn Rehearsal.outcome(self, index: Int) -> Outcome {
   :blocked(obstacle else panic("only an object can be in the way"))
 }
 
-pub fn Rehearsal.is_blocked(self) -> Bool { @reach() < @steps.size and not @imagined.is_solved() }
+pub fn Rehearsal.is_blocked(self) -> Bool {
+  claim result == any index in 0..@steps.size { @outcome(index) is :blocked(_) }
+
+  @reach() < @steps.size and not @imagined.is_solved()
+}
 
 pub fn Rehearsal.can_add(self) -> Bool {
   @steps.size < most_steps and not @is_blocked() and not @imagined.is_solved()
@@ -106,7 +122,7 @@ pub fn Rehearsal.before(self, index: Int) -> Inquiry {
 
 pub fn Rehearsal.with_added(self, step: Step) -> Steps {
   require @can_add()
-  claim result == @steps + [step]
+  claim result.size == @steps.size + 1 and result[..@steps.size] == @steps and result.last() == step
 
   @steps + [step]
 }
@@ -137,4 +153,26 @@ pub fn Rehearsal.without(self, index: Int) -> Steps {
   var steps: List<Step> = @steps
   steps.remove(index)
   steps
+}
+
+// The room after the first few steps are played by hand, each with its own Lights out.
+spec fn one_by_one(real: Inquiry, steps: [Step]) -> Room? {
+  last = steps.last() else return real.room()
+  before = try one_by_one(real, steps[..steps.size - 1])
+  move = match last {
+    :stay_put => Move.sit(before.setup.detective)
+    :move(planned) => planned
+  }
+
+  if before.seating == real.mystery.old_seating or not before.setup.allows(move) { return none }
+  blackout(real.mystery.habits, before, move)
+}
+
+// A step runs exactly if it could be played by hand, and shows the very room that that would give.
+pub proof fn never_lies(rehearsal: Rehearsal, index: Int) {
+  require 0 <= index < rehearsal.steps.size
+  claim one_by_one(rehearsal.real, rehearsal.steps[..index + 1])
+    == if rehearsal.outcome(index) is :runs(round) { some(round.after) } else { none }
+
+  if index > 0 { never_lies(rehearsal, index - 1) }
 }
