@@ -21,6 +21,17 @@ pub data Reason {
   tied: List<Chair>,
 }
 
+// How a chair, whether or not it's free, compares with the one that was chosen.
+pub type Standing = chosen | would_win | loses_tie | fits_worse
+
+pub fn Reason.standing_of(self, chair: Chair) -> Standing {
+  if chair == @chosen { return :chosen }
+  if @wish.prefers(chair, @chosen) { return :would_win }
+  if @wish.prefers(@chosen, chair) { return :fits_worse }
+  comes_first = steps_clockwise(@own, chair) < steps_clockwise(@own, @chosen)
+  if comes_first { :would_win } else { :loses_tie }
+}
+
 // Where everyone is once the first `seated` suspects have sat down.
 pub fn places_after(seated: Int, before: Seating, after: Seating) -> Seating {
   claim every rank in 0..suspect_count {
