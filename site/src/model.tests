@@ -1,7 +1,7 @@
 // A slow, plain copy of the rules in README.md, and of what a replay should say about them. It
 // shares only types with the game, so that one slip can't change both. Chairs count from 0.
 import ./party { Habit, Habits, Suspect }
-import ./room { Move, Room }
+import ./room { Move, Room, Seating }
 
 const titles: List<Text> = ["Duchess", "Bishop", "Colonel", "Professor", "Actress", "Nephew"]
 
@@ -18,7 +18,7 @@ pub fn dinner_of(room: Room) -> Dinner {
   }
 }
 
-pub fn play(habits: Habits, before: Dinner, move: Move) -> Told {
+pub fn play(habits: Habits, on_the_night: Seating, before: Dinner, move: Move) -> Told {
   var now = before
   match move {
     :sit(chair) => now.detective = chair
@@ -42,8 +42,17 @@ pub fn play(habits: Habits, before: Dinner, move: Move) -> Told {
 
     verb = if chosen == own { "keeps" } else { "takes" }
     headlines.push("The {titles[rank]} {verb} chair {chosen + 1}")
+
+    // The choice is made again, as if the chair from the night were free.
+    home = Int(on_the_night[rank])
+    with_home = round_from_own.filter(chair => chair == home or free.has(chair))
+    would_go_home = with_home.sorted_by(chair => sign * gap(chair, anchor))[0] == home
+    is_as_good = gap(home, anchor) == gap(chosen, anchor)
     accounts.push(
-      motive + regret(habit, better, sitters) + choice(rank, habit, own, equals, best.abs())
+      motive
+        + regret(habit, better, sitters)
+        + choice(rank, habit, own, equals, best.abs())
+        + ending(rank, home, chosen, would_go_home, is_as_good, sitters)
     )
     now.chairs[rank] = chosen
     sitters[chosen] = "the {titles[rank]}"
@@ -108,6 +117,31 @@ fn choice(rank: Int, habit: Habit, own: Int, equals: [Int], places: Int) -> Text
   }
 
   " The {word} free chairs are {listed(equals)}, each {away}. {tiebreak}"
+}
+
+fn ending(
+  rank: Int,
+  home: Int,
+  chosen: Int,
+  would_go_home: Bool,
+  is_as_good: Bool,
+  sitters: Map<Int, Text>,
+) -> Text {
+  (who, whose) = if is_woman(rank) { ("She", "Her") } else { ("He", "His") }
+  if home == chosen { return " That is {their(rank)} old chair, {home + 1}." }
+  opening = " {whose} old chair, {home + 1},"
+  if not sitters.has(home) {
+    if is_as_good { return "{opening} is free, but loses the tie." }
+    return "{opening} is free, but suits {their(rank)} habit less well."
+  }
+
+  has_it = if sitters[home] == "you" { "you have it." } else { "{sitters[home]} has it." }
+  if would_go_home {
+    return " {who} would have taken {their(rank)} old chair, {home + 1}, but {has_it}"
+  }
+
+  if is_as_good { return "{opening} would lose a tie with chair {chosen + 1}, and besides, {has_it}" }
+  "{opening} suits {their(rank)} habit less well, and besides, {has_it}"
 }
 
 fn listed(chairs: [Int]) -> Text {

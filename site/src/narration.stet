@@ -1,4 +1,4 @@
-// Puts a suspect's reason into sentences. Every chair that they name comes from the Reason.
+// Puts a suspect's reason into sentences. All that they say of a chair comes from the Reason.
 import ./party { Suspect }
 import ./reasons { Reason }
 import ./ring { Chair, distance }
@@ -10,12 +10,14 @@ pub fn headline(reason: Reason) -> Text {
   "The {reason.suspect.title} {verb} {chair_name(reason.chosen)}"
 }
 
-// `after` is the room as the blackout left it, which says who has the chairs that were missed.
-pub fn account(reason: Reason, after: Room) -> Text {
+// `after` is the room as the blackout left it, which says who has the chairs that had gone.
+// `old_chair` is the one that the suspect had on the night.
+pub fn account(reason: Reason, after: Room, old_chair: Chair) -> Text {
   var sentences: List<Text> = [motive(reason)]
   if not reason.missed.is_empty() { sentences.push(regret(reason, after)) }
   sentences.push(best_left(reason))
   if not reason.tied.is_empty() { sentences.push(tiebreak(reason)) }
+  sentences.push(about_old_chair(reason, after, old_chair))
   sentences.join(" ")
 }
 
@@ -36,18 +38,17 @@ fn motive(reason: Reason) -> Text {
 fn regret(reason: Reason, after: Room) -> Text {
   better = if reason.wish.pull == :toward { "nearer" } else { "farther" }
   if reason.missed is [only] {
-    verb = if only == after.setup.detective { "have" } else { "has" }
-    return "Chair {only + 1} would be {better}, but {holder(only, after)} {verb} it."
+    return "Chair {only + 1} would be {better}, but {who_has(only, after)}."
   }
 
   "Chairs {listed(reason.missed)} would be {better}, but they’re taken."
 }
 
-fn holder(chair: Chair, room: Room) -> Text {
-  if chair == room.setup.detective { return "you" }
+fn who_has(chair: Chair, room: Room) -> Text {
+  if chair == room.setup.detective { return "you have it" }
   suspect = Suspect.all.first_where(suspect => room.chair_of(suspect) == chair)
-    else panic("a chair is only missed if someone has it")
-  "the {suspect.title}"
+    else panic("a chair has only gone if someone has it")
+  "the {suspect.title} has it"
 }
 
 fn best_left(reason: Reason) -> Text {
@@ -67,6 +68,23 @@ fn tiebreak(reason: Reason) -> Text {
   their = reason.suspect.their
   if reason.chosen == reason.own { return "One of them is {their} own, and that comes first." }
   "Going clockwise from {their} own {chair_name(reason.own)}, {chair_name(reason.chosen)} comes first."
+}
+
+// Whoever has the chair is only blamed if the suspect would otherwise have taken it.
+fn about_old_chair(reason: Reason, after: Room, chair: Chair) -> Text {
+  their = reason.suspect.their
+  named = "{their} old chair, {chair + 1}"
+  subject = named[..1].upper_ascii() + named[1..]
+  is_free = reason.free.has(chair)
+  match reason.standing_of(chair) {
+    :chosen => "That is {named}."
+    :would_win => "{reason.suspect.they} would have taken {named}, but {who_has(chair, after)}."
+    :fits_worse if is_free => "{subject}, is free, but suits {their} habit less well."
+    :loses_tie if is_free => "{subject}, is free, but loses the tie."
+    :fits_worse => "{subject}, suits {their} habit less well, and besides, {who_has(chair, after)}."
+    :loses_tie => "{subject}, would lose a tie with {chair_name(reason.chosen)},"
+      + " and besides, {who_has(chair, after)}."
+  }
 }
 
 // Gives "2, 3 and 8", for two chairs or more.

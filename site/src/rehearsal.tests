@@ -58,7 +58,7 @@ test "a rehearsal agrees with a plain model" (story: Story, played: List<Move>, 
       is_stuck = true
     } else {
       move = if step is :move(planned) { planned } else { Move.sit(Chair(now.detective)) }
-      now = model.play(real.mystery.habits, now, move).after
+      now = model.play(real.mystery.habits, real.mystery.old_seating, now, move).after
       expect outcome is :runs(round) and model.dinner_of(round.after) == now
     }
   }

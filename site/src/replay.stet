@@ -22,8 +22,9 @@ pub view Replay(number: Int, round: Round, seated: Int) {
     </p>
     <div class="account" role="status">
       if game.reason is some(reason) {
+        old_chair = game.case.mystery.old_chair(reason.suspect)
         <h3>{narration.headline(reason)}</h3>
-        <p>{narration.account(reason, round.after)}</p>
+        <p>{narration.account(reason, round.after, old_chair)}</p>
       } else {
         <h3>"Everyone stands"</h3>
         <p>

@@ -97,7 +97,8 @@ test "the words, the arrow and the list all follow a tie that goes the long way 
   expect tab.texts(css(".account p")) == [
     "He edges toward the sherry, which is at chair 6. Chair 6 would be nearer, but the Duchess has it."
       + " The nearest free chairs are 5 and 7, each 1 place away."
-      + " Going clockwise from his own chair 8, chair 5 comes first.",
+      + " Going clockwise from his own chair 8, chair 5 comes first."
+      + " His old chair, 7, is free, but loses the tie.",
   ]
   expect tab.attribute(css(".shaft"), "d") == "M-160 -160 A226 226 0 1 1 0 226"
   expect tab.texts(css(".chairs")) == ["6 → 5", "5 → 7", "4 → 6", "1 → 8", "3 → 2", "6 → 3"]
@@ -136,7 +137,8 @@ test "a step that runs has a replay, and the rehearsal is still open afterward" 
   for _ in 0..2 { tab.click("Next") }
   expect tab.texts(css(".account h3, .account p")) == [
     "The Bishop takes chair 5",
-    "He avoids you, and you are in chair 1. The farthest free chair is 5, which is 4 places away.",
+    "He avoids you, and you are in chair 1. The farthest free chair is 5, which is 4 places away."
+      + " That is his old chair, 5.",
   ]
   if each(true, false) { tab.click("Close") } else { tab.press("escape") }
   expect is_rehearsing(tab) and listed_steps(tab) == ["1. Take chair 1"]

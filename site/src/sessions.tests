@@ -47,8 +47,9 @@ data Model {
 }
 
 fn dinner_after(moves: [Move]) -> Dinner {
-  var now = model.dinner_of(stories[2].start)
-  for move in moves { now = model.play(stories[2].habits, now, move).after }
+  story = stories[2]
+  var now = model.dinner_of(story.start)
+  for move in moves { now = model.play(story.habits, story.old_seating, now, move).after }
   now
 }
 
