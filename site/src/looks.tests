@@ -1,6 +1,6 @@
 // What has to be readable is measured where Chromium really draws it.
 import test_tabs { BrowserTab, css, wait }
-import ./helpers { lights_out, open_game, open_rehearsal }
+import ./helpers { lights_out, move_prop, open_game, open_rehearsal }
 import ./stories { stories }
 
 with test_tabs
@@ -106,4 +106,43 @@ test "on a phone, the table comes back for a change or a replay, and the longest
 
     expect_with_table(tab, screen, [css(".account"), "Finish"])
   }
+}
+
+fn expect_last_reason_fits(tab: BrowserTab, screen: (Int, Int), ending: Str) {
+  tab.click("Replay")
+  for _ in 0..6 {
+    expect_with_table(tab, screen, [css(".account p"), "Next"])
+    tab.click("Next")
+  }
+
+  expect tab.texts(css(".account p"))[0].ends_with(ending)
+  expect_with_table(tab, screen, [css(".account h3"), css(".account p"), "Back", "Finish", "Close"])
+  expect not tab.bounding_box(css(".account p")).overlaps(tab.bounding_box("Finish"))
+}
+
+test "on a phone, the sentence about the old chair shares the screen with the table" {
+  set_time_limit(120s)
+  screen = phones[each(0, 1)]
+  tab = open_still(6)
+  tab.resize(screen.0, screen.1)
+  move_prop(tab, "trifle", 7)
+  lights_out(tab)
+  expect_last_reason_fits(
+    tab,
+    screen,
+    "He would have taken his old chair, 6, but the Colonel has it.",
+  )
+}
+
+// No written case has a longer one in its second blackout.
+test "on a phone, so does a reason that has every kind of sentence" {
+  set_time_limit(120s)
+  screen = phones[each(0, 1)]
+  tab = open_rehearsal(5, ["2", "s 3"])
+  tab.resize(screen.0, screen.1)
+  expect_last_reason_fits(
+    tab,
+    screen,
+    "suits his habit less well, and besides, the Duchess has it.",
+  )
 }
