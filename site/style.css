@@ -40,6 +40,8 @@ html, body { background: #101b1a; }
   --trim: #8ecbff;
 }
 .rehearsing .primary:enabled:hover { background: #b3dcff; }
+/* The look would turn it gold under the pointer, even though it can't be pressed. */
+.rehearsing .primary:disabled:hover { background: var(--primary); }
 .rehearsing .desk { border-style: dashed; }
 
 /* The box that holds the next thing to do, whether that's a move, a replay or the verdict. */

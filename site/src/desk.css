@@ -3,6 +3,7 @@
 .choices .primary { font-size: 1.1rem; font-weight: 700; }
 /* It's the way to real play, so it has real play's color. */
 .choices .play { color: var(--gold); box-shadow: inset 0 0 0 1px var(--gold); font-weight: 700; }
+.choices button:disabled:not(.primary):hover { background: var(--secondary); }
 .choices .door { flex: 0 0 6.6rem; }
 
 .tools { display: flex; gap: 6px; }

@@ -5,6 +5,9 @@ import ./rehearsal { Rehearsal }
 import ./words
 
 pub view Desk() {
+  // Once the steps would solve the case, all that's left is to play them.
+  live would_do_it = game.is_rehearsing and game.on_show.is_solved()
+
   <section
     id="desk"
     class="desk"
@@ -12,7 +15,7 @@ pub view Desk() {
   >
     <p class="prompt" role="status">{prompt()}</p>
     <div class="choices">
-      <button class="primary" disabled={not game.can_go_ahead} on.click={game.go_ahead()}>
+      <button class.primary={not @would_do_it} disabled={not game.can_go_ahead} on.click={game.go_ahead()}>
         if game.is_rehearsing {
           <Icon name={icons.footprints}/>
           "Try it"
@@ -25,7 +28,7 @@ pub view Desk() {
         // Change may scroll this under the pointer, so the second half of a double click is
         // ignored.
         <button
-          class="play"
+          class={if @would_do_it { "primary" } else { "play" }}
           disabled={not scheme.can_play()}
           on.click={if event.click_count < 2 { game.play_rehearsal() }}
         >

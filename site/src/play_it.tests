@@ -27,6 +27,22 @@ test "four steps are played in one darkness, and Undo takes them back one at a t
   expect listed_steps(tab) == [] and tab.is_disabled("Play it")
 }
 
+test "Play it is the main button just while the steps would do it" {
+  main = css(".choices .primary")
+  tab = open_rehearsal(3, ["1"])
+  expect tab.texts(main) == ["Try it"]
+  try_moves(tab, ["c 3"])
+  expect tab.texts(main) == ["Play it"] and tab.is_enabled(main) and tab.is_disabled("Try it")
+  tab.click("Change step 2")
+  expect tab.texts(main) == ["Try it"] and tab.is_enabled(main)
+  tab.press("escape")
+  expect tab.texts(main) == ["Play it"]
+  tab.press("u")
+  expect tab.texts(main) == ["Try it"] and tab.is_enabled(main)
+  tab.click("Leave")
+  expect tab.texts(main) == ["Lights out"]
+}
+
 test "the steps follow the real blackouts, and one that isn't reached isn't played" {
   tab = open_game("/?case=3")
   take_chair(tab, 1)
