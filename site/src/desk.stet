@@ -15,7 +15,11 @@ pub view Desk() {
   >
     <p class="prompt" role="status">{prompt()}</p>
     <div class="choices">
-      <button class.primary={not @would_do_it} disabled={not game.can_go_ahead} on.click={game.go_ahead()}>
+      <button
+        class.primary={not @would_do_it}
+        disabled={not game.can_go_ahead}
+        on.click={game.go_ahead()}
+      >
         if game.is_rehearsing {
           <Icon name={icons.footprints}/>
           "Try it"

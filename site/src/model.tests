@@ -140,7 +140,10 @@ fn ending(
     return " {who} would have taken {their(rank)} old chair, {home + 1}, but {has_it}"
   }
 
-  if is_as_good { return "{opening} would lose a tie with chair {chosen + 1}, and besides, {has_it}" }
+  if is_as_good {
+    return "{opening} would lose a tie with chair {chosen + 1}, and besides, {has_it}"
+  }
+
   "{opening} suits {their(rank)} habit less well, and besides, {has_it}"
 }
 

@@ -44,7 +44,10 @@ fn Session.on_offer(self) -> List<Move> { @erased.get(@number) else [] }
 fn Session.dinner_after(self, blackouts: Int) -> Dinner {
   story = stories[@number - 1]
   var now = model.dinner_of(story.start)
-  for move in @moves()[..blackouts] { now = model.play(story.habits, story.old_seating, now, move).after }
+  for move in @moves()[..blackouts] {
+    now = model.play(story.habits, story.old_seating, now, move).after
+  }
+
   now
 }
 
@@ -176,7 +179,8 @@ fn take_steps(tab: BrowserTab, edit session: Session, steps: [Step]) {
 fn expect_replay(tab: BrowserTab, session: Session) {
   last = session.moves().size - 1
   story = stories[session.number - 1]
-  told = model.play(story.habits, story.old_seating, session.dinner_after(last), session.moves()[last])
+  told =
+    model.play(story.habits, story.old_seating, session.dinner_after(last), session.moves()[last])
   for rank in 0..6 {
     tab.press("right")
     expect tab.texts(css(".account h3, .account p")) == [told.headlines[rank], told.accounts[rank]]

@@ -49,7 +49,10 @@ data Model {
 fn dinner_after(moves: [Move]) -> Dinner {
   story = stories[2]
   var now = model.dinner_of(story.start)
-  for move in moves { now = model.play(story.habits, story.old_seating, now, move).after }
+  for move in moves {
+    now = model.play(story.habits, story.old_seating, now, move).after
+  }
+
   now
 }
 
