@@ -1,6 +1,6 @@
 // Why each suspect chose as they did, for the replay with the lights on.
 import ./blackout { blackout, chose_rightly, wish_at_turn, wish_of }
-import ./choice { Wish, is_right_choice }
+import ./choice { Wish, beats, is_right_choice }
 import ./party { Habit, Habits, Suspect, suspect_count }
 import ./ring { Chair, all_chairs, steps_clockwise }
 import ./room { Move, Room, Seating }
@@ -25,6 +25,12 @@ pub data Reason {
 pub type Standing = chosen | would_win | loses_tie | fits_worse
 
 pub fn Reason.standing_of(self, chair: Chair) -> Standing {
+  claim (result == :chosen) == (chair == @chosen)
+  claim (result == :fits_worse) == @wish.prefers(@chosen, chair)
+  claim if result == :loses_tie {
+    @wish.ties(chair, @chosen) and steps_clockwise(@own, @chosen) < steps_clockwise(@own, chair)
+  }
+
   if chair == @chosen { return :chosen }
   if @wish.prefers(chair, @chosen) { return :would_win }
   if @wish.prefers(@chosen, chair) { return :fits_worse }
@@ -86,6 +92,14 @@ pub fn explain(suspect: Suspect, habits: Habits, room: Room, move: Move) -> Reas
   claim every chair in result.missed { not result.free.has(chair) }
   claim every chair in result.tied {
     steps_clockwise(result.own, result.chosen) < steps_clockwise(result.own, chair)
+  }
+
+  // Nobody is wrongly blamed, or let off. A chair would win exactly if someone has it, and the rule
+  // of the game would have picked it over all the free ones.
+  claim every chair: Chair {
+    (result.standing_of(chair) == :would_win)
+      == (not result.free.has(chair)
+        and every other in result.free { beats(chair, other, result.wish, result.own) })
   }
 
   claim never panics
