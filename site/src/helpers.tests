@@ -83,3 +83,5 @@ pub fn listed_steps(tab: BrowserTab) -> List<Text> { tab.texts(css(".step")) }
 pub fn outcomes(tab: BrowserTab) -> List<Text> { tab.texts(css(".outcome")) }
 
 pub fn in_place(counts: [Int]) -> List<Text> { counts.map(count => "{count} of 6 in place") }
+
+pub fn notebook(tab: BrowserTab) -> List<Text> { tab.texts(css(".move")) }
