@@ -1,9 +1,12 @@
 // One press acts once, even if the key is held or the click is double.
+import json
 import test_tabs { BrowserTab, css, wait }
 import ./helpers {
-  in_place, lights_out, listed_steps, move_prop, notebook, open_game, open_rehearsal, outcomes,
-  take_chair,
+  Stage, go_to, in_place, lights_out, listed_steps, move_prop, notebook, open_game, open_rehearsal,
+  outcomes, take_chair,
 }
+import ./keys
+import ./progress { Progress }
 
 with test_tabs
 
@@ -46,4 +49,75 @@ test "in a rehearsal, a double click on Undo or a held L acts once, but quick pr
   tab.press("1")
   hold(tab, "l")
   expect listed_steps(tab) == ["1. Take chair 1"]
+}
+
+// It reads the page's own list of keys, so it covers any that's added later.
+test "at every stage, holding any key but an arrow does just what pressing it does" {
+  set_time_limit(120s)
+  stage = each(Stage.all)
+  tab = open_game("/?case=3")
+  for key in keys.commands.map(command => Text(command.keys)) + ["3"] {
+    if key == "left" or key == "right" { continue }
+    go_to(tab, stage)
+    tab.press(key)
+    pressed = tab.screen()
+    go_to(tab, stage)
+    hold(tab, key)
+    expect tab.screen() == pressed
+  }
+}
+
+test "a held arrow goes on through a replay" {
+  tab = open_game("/?case=3")
+  go_to(tab, :replaying)
+  tab.key_down("right")
+  for _ in 0..3 { tab.key_repeat("right") }
+  tab.key_up("right")
+  expect tab.is_visible("5 of 6 seated")
+  hold(tab, "left")
+  expect tab.is_visible("0 of 6 seated")
+}
+
+// The blackouts and the steps that are saved for case 3.
+fn count_kept(tab: BrowserTab) -> (Int, Int) {
+  kept = json.decode<Progress>(tab.stored(:local, "musical-chairs") else "")
+  (kept.moves(3).size, kept.steps(3).size)
+}
+
+// These are whichever buttons are there, so the tests cover any that's added later.
+fn buttons_at(tab: BrowserTab, stage: Stage) -> List<Text> {
+  go_to(tab, stage)
+  [".desk button", ".moves li:first-child button"].flat_map(
+    place => tab.texts(css("{place}:enabled")).map(label => css(place, text: label))
+  )
+}
+
+test "at every stage, holding Enter on any button does just what pressing it does" {
+  set_time_limit(120s)
+  stage = each(Stage.all)
+  tab = open_game("/?case=3")
+  for button in buttons_at(tab, stage) {
+    go_to(tab, stage)
+    tab.press_in(button, "enter")
+    pressed = tab.screen()
+    go_to(tab, stage)
+    tab.focus(button)
+    hold(tab, "enter")
+    expect tab.screen() == pressed
+  }
+}
+
+test "at every stage, a double click on any button takes back no more than a click does" {
+  set_time_limit(120s)
+  stage = each(Stage.all)
+  tab = open_game("/?case=3")
+  tab.set_reduced_motion(true)
+  for button in buttons_at(tab, stage) {
+    go_to(tab, stage)
+    tab.click(button)
+    (blackouts, steps) = count_kept(tab)
+    go_to(tab, stage)
+    tab.double_click(button)
+    expect count_kept(tab).0 >= blackouts and count_kept(tab).1 >= steps
+  }
 }
