@@ -60,7 +60,8 @@ pub view Desk() {
         <Icon name={icons.eye}/>
         "Replay"
       </button>
-      <button disabled={not game.can_undo} on.click={game.undo()}>
+      // There's no redo, so a double click takes back just one thing.
+      <button disabled={not game.can_undo} on.click={if event.click_count < 2 { game.undo() }}>
         <Icon name={icons.undo_2}/>
         "Undo"
       </button>

@@ -38,6 +38,9 @@ var listener = Listener()
 
 pub fn press(event: KeyEvent) {
   order = @listener.press(event, commands + chair_commands) else return
+
+  // A held key acts once, apart from the arrows, which go on through a replay.
+  if event.repeat and order is not :step(_) { return }
   match order {
     :chair(chair) => game.choose_chair(chair)
     :prop(prop) => game.pick_up(prop)
