@@ -1,0 +1,42 @@
+// On a phone held either way, nothing is cut off at the side or spills out of its box.
+import test_tabs { BrowserTab, css }
+import ./helpers { lights_out, move_prop, open_game, take_chair }
+
+with test_tabs
+
+const small_phones: List<(Int, Int)> = [(568, 320), (640, 360), (667, 375), (720, 360), (320, 568)]
+
+// The picture's own buttons have no words, and are turned about the table.
+const boxes =
+  "html, dialog, header, main, main div:not(.board), section, h1, h2, h3, p:not(.sr-only),"
+    + " blockquote, ol, ul, li, dl, a, button:not(.board *)"
+
+fn expect_whole(tab: BrowserTab, width: Int) {
+  expect not tab.overflows_horizontally(css(boxes))
+  for box in tab.bounding_boxes(css("{boxes}, .board, .name-tag, .gap")) {
+    expect box.x >= 0.0 and box.x + box.width <= F64(width)
+  }
+}
+
+test "on a small phone, every word and button stays whole from the first move to the verdict" {
+  set_time_limit(120s)
+  (width, height) = each(small_phones)
+  tab = open_game("/?case=3")
+  tab.set_reduced_motion(true)
+  tab.resize(width, height)
+  expect_whole(tab, width)
+  take_chair(tab, 1)
+  for button in [
+    "Hint", "Rehearse", "Take chair 2", "Try it", "Take chair 3", "Try it", "Leave", "Replay",
+    "Next", "Close",
+  ] {
+    expect_whole(tab, width)
+    tab.click(button)
+  }
+
+  move_prop(tab, "cat", 3)
+  expect_whole(tab, width)
+  lights_out(tab)
+  expect tab.is_visible("It was the Professor!")
+  expect_whole(tab, width)
+}
