@@ -1,6 +1,6 @@
 // On a phone held either way, nothing is cut off at the side or spills out of its box.
 import test_tabs { BrowserTab, css }
-import ./helpers { lights_out, move_prop, open_game, take_chair }
+import ./helpers { Stage, go_to, lights_out, move_prop, open_game, take_chair }
 
 with test_tabs
 
@@ -39,4 +39,31 @@ test "on a small phone, every word and button stays whole from the first move to
   lights_out(tab)
   expect tab.is_visible("It was the Professor!")
   expect_whole(tab, width)
+}
+
+// The taller a sideways phone is, the more of its width the picture takes.
+fn expect_whole_on_every_phone(tab: BrowserTab) {
+  sideways = List.filled_by(17, step => (568 + 24 * step, 320 + 12 * step))
+  upright = List.filled_by(9, step => (320 + 20 * step, 568 + 48 * step))
+  for (width, height) in sideways + upright + [(568, 430), (740, 320), (932, 430)] {
+    tab.resize(width, height)
+    expect_whole(tab, width)
+  }
+}
+
+test "at every stage, nothing is cut off on a phone of any size, held either way" {
+  set_time_limit(120s)
+  tab = open_game("/?case=3")
+  tab.set_reduced_motion(true)
+  go_to(tab, each(Stage.all))
+  expect_whole_on_every_phone(tab)
+}
+
+test "nor is the help or the casebook, with a long title and the highest number" {
+  set_time_limit(120s)
+  tab = open_game("/?case=9999")
+  tab.set_reduced_motion(true)
+  lights_out(tab)
+  tab.click(each("How to play", "Casebook"))
+  expect_whole_on_every_phone(tab)
 }
