@@ -27,6 +27,9 @@ main {
 .notes { grid-area: notes; }
 .moves { grid-area: moves; }
 
+/* Beside the picture these are far narrower than the screen, so they go by their own width. */
+.moves, .suspects { container-type: inline-size; }
+
 @media (max-width: 1150px) {
   h1 { flex: 1; }
   .tagline { display: none; }
@@ -41,7 +44,7 @@ main {
 
 /* On a phone, the whole table has to share the screen with the desk, or with a replay. */
 @media (max-width: 480px), (orientation: landscape) and (max-height: 520px) {
-  header { min-height: 46px; }
+  header { flex-wrap: wrap; min-height: 46px; }
   h1 { font-size: 1.05rem; }
   main { gap: 8px; }
 }

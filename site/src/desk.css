@@ -1,4 +1,4 @@
-.choices { display: flex; gap: 6px; }
+.choices { display: flex; flex-wrap: wrap; gap: 6px; }
 .choices button { flex: 1; gap: 5px; min-height: 46px; padding: 0 6px; white-space: nowrap; }
 .choices .primary { font-size: 1.1rem; font-weight: 700; }
 /* It's the way to real play, so it has real play's color. */
@@ -6,7 +6,7 @@
 .choices button:disabled:not(.primary):hover { background: var(--secondary); }
 .choices .door { flex: 0 0 6.6rem; }
 
-.tools { display: flex; gap: 6px; }
+.tools { display: flex; flex-wrap: wrap; gap: 6px; }
 .tools button {
   flex: 1 1 auto;
   gap: 5px;
@@ -20,7 +20,14 @@
 .advice:not(:has(p)) { position: absolute; }
 .hint { color: var(--gold); font-style: italic; }
 
-@media (max-width: 420px) {
+@container (max-width: 400px) {
   .prompt { min-height: 2.7em; }
   .tools button { flex-direction: column; gap: 1px; padding: 5px 4px; }
+}
+
+@container (max-width: 320px) {
+  .choices :global(svg) { display: none; }
+  .choices .door { flex-basis: 5rem; }
+  .tools { gap: 4px; }
+  .tools button { padding-inline: 2px; font-size: 0.85rem; }
 }

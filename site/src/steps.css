@@ -22,8 +22,12 @@ li {
 .unreached .step, .unreached .outcome { color: var(--faded); }
 .changing { box-shadow: 0 0 0 1px var(--primary); }
 
-.actions { display: flex; flex-basis: 100%; margin-inline: -4px; }
+.actions { display: flex; flex-wrap: wrap; flex-basis: 100%; margin-inline: -4px; }
 .actions button { flex: 1; min-height: 26px; padding: 0 4px; font-size: 0.85rem; }
+
+@container (max-width: 290px) {
+  .actions button { padding-inline: 2px; font-size: 0.8rem; }
+}
 
 @media (pointer: coarse) {
   .actions button { min-height: 40px; }

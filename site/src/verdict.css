@@ -13,7 +13,7 @@ blockquote {
 .stars { flex: none; color: #4a5a54; font-size: 1.15rem; line-height: 1; }
 .earned { color: var(--gold); }
 
-@media (max-width: 420px) {
+@container (max-width: 400px) {
   .buttons button { flex: 1; }
   .buttons .primary { flex-basis: 100%; }
 }
