@@ -1,7 +1,7 @@
 // A score can be read in black and white. The shapes are text, so no mode of a browser changes
 // them.
 import test_tabs { css }
-import ./helpers { open_game, take_chair }
+import ./helpers { lights_out, open_game, take_chair }
 
 with test_tabs
 
@@ -15,4 +15,22 @@ test "unplayed cases show three hollow stars, and a one-star verdict has one fil
   expect tab.texts(css(".score .stars")) == ["★☆☆"]
   tab.click("Casebook")
   expect tab.texts(css("dialog .stars")) == [Text("★☆☆")] + List.filled(9, Text("☆☆☆"))
+}
+
+test "wherever a score is shown, its shapes say what its label does" {
+  set_time_limit(120s)
+  (best, wasted) = (each(0..=3), each(0, 1, 3))
+  tab = open_game("/?case=1")
+  entries = [1, 2, 11].map(number => "[{number},\{\"stars\":{best}}]").join(",")
+  tab.store(:local, "musical-chairs", `{"latest":1,"files":[` + entries + "]}")
+  for _ in 0..wasted { lights_out(tab) }
+  take_chair(tab, 1)
+  tab.click("Casebook")
+
+  // There's the verdict, the ten written cases and a cold one.
+  rows = [0, 1, 2, 3].map(stars => css("[aria-label='{stars} of 3 stars']"))
+  expect rows.sum(row => tab.count(row)) == 12
+  for stars, shapes in ["☆☆☆", "★☆☆", "★★☆", "★★★"] {
+    expect tab.texts(rows[stars]) == List.filled(tab.count(rows[stars]), Text(shapes))
+  }
 }
