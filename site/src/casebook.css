@@ -27,3 +27,8 @@ li a:hover { background: var(--secondary); }
 li a[aria-current] { box-shadow: inset 0 0 0 1px var(--gold); }
 .name { flex: 1; }
 .par { color: var(--faded); font-size: 0.9rem; white-space: nowrap; }
+
+/* The look would leave this row in our colors, on which the theme's stars can't be seen. */
+@media (forced-colors: active) {
+  li a[aria-current] { forced-color-adjust: auto; border: 2px solid; }
+}

@@ -10,8 +10,13 @@ blockquote {
   line-height: 1.35;
 }
 .score { display: flex; align-items: center; gap: 8px; font-size: 0.95rem; }
-.stars { flex: none; color: #4a5a54; font-size: 1.15rem; line-height: 1; }
+.stars { flex: none; color: #85948c; font-size: 1.15rem; line-height: 1; }
 .earned { color: var(--gold); }
+
+@media (forced-colors: active) {
+  .stars { color: GrayText; }
+  .earned { color: CanvasText; }
+}
 
 @container (max-width: 400px) {
   .buttons button { flex: 1; }

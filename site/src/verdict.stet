@@ -39,6 +39,8 @@ pub view Verdict(thief: Suspect) {
 
 pub view StarRow(stars: Stars) {
   <span class="stars" role="img" aria-label="{stars} of {most_stars} stars">
-    for star in 1..=most_stars { <span class.earned={star <= stars}>"★"</span> }
+    for star in 1..=most_stars {
+      if star <= stars { <span class="earned">"★"</span> } else { <span>"☆"</span> }
+    }
   </span>
 }
