@@ -204,6 +204,7 @@ fn expect_same(tab: BrowserTab, session: Session) {
     6,
     rank => "In chair {shown.chairs[rank] + 1}, and belongs in chair {goal[rank] + 1}.",
   )
+  expect tab.is_visible("You are in chair {shown.detective + 1}.")
   for i, prop in Prop.all {
     expect tab.is_visible("The {prop.name}, at chair {shown.objects[i] + 1}")
   }

@@ -190,6 +190,7 @@ fn Model.expect_shown(self, tab: BrowserTab, viewer: Viewer) {
   shown = @on_show(viewer).moves
   listed = tab.texts(css(".suspect .sr-only")).map(text => Text(text.cut(',').0))
   expect listed == dinner_after(shown).chairs.map(chair => "In chair {chair + 1}")
+  expect tab.is_visible("You are in chair {dinner_after(shown).detective + 1}.")
   expect (prompt(tab) == "That would do it, in {shown.size} blackouts.")
     == (viewer.is_rehearsing and placed_after(shown) == 6)
   expect (tab.count(css(".verdict")) == 1) == (placed_after(@moves) == 6)

@@ -1,6 +1,8 @@
 // A screen reader finds in words all that the picture shows of the puzzle.
-import test_tabs { BrowserTab }
-import ./helpers { open_game, take_chair, try_moves }
+import test_tabs { BrowserTab, css }
+import ./helpers { Stage, drawn_chair, drawn_place, go_to, open_game, take_chair, try_moves }
+import ./party { Focus, Landmark, Prop, Suspect }
+import ./ring { all_chairs }
 
 with test_tabs
 
@@ -28,4 +30,38 @@ test "a screen reader is told where I am, and the fire and the window" {
   expect_my_chair(tab, 7)
   tab.click("Leave")
   expect_my_chair(tab, 1)
+}
+
+fn drawn_behind(tab: BrowserTab, landmark: Landmark) -> Int {
+  transform = tab.attribute(css("g:has(> [data-landmark={landmark.name}])"), "transform") else ""
+  chair = all_chairs.find_where(chair => transform.starts_with("rotate({45 * chair})"))
+  (chair else panic("it isn't behind a chair")) + 1
+}
+
+// A new kind of thing for a habit to be about has to be given its words here.
+fn is_told_as_drawn(tab: BrowserTab, focus: Focus) -> Bool {
+  match focus {
+    :suspect(suspect) => tab.has_text(
+      css(".suspect:nth-child({Int(suspect) + 1})"),
+      "In chair {drawn_chair(tab, suspect.name)},",
+    )
+    :prop(prop) => tab.is_visible("The {prop.name}, at chair {drawn_place(tab, prop.name)}")
+    :landmark(landmark) =>
+      tab.is_visible("The {landmark.name} is behind chair {drawn_behind(tab, landmark)}.")
+    :detective => tab.is_visible("You are in chair {drawn_chair(tab, "detective")}.")
+  }
+}
+
+test "at every stage, whatever a habit can be about is said to be where it's drawn" {
+  set_time_limit(120s)
+  tab = open_game("/?case=3")
+  go_to(tab, each(Stage.all))
+  focuses = Suspect.all.map(suspect => Focus.suspect(suspect))
+    + Prop.all.map(prop => Focus.prop(prop))
+    + Landmark.all.map(landmark => Focus.landmark(landmark))
+    + [Focus.detective]
+  expect focuses.filter(focus => not is_told_as_drawn(tab, focus)) == []
+
+  // Distances and ties can't be worked out without this.
+  expect tab.is_visible("The chairs are numbered 1 to 8, clockwise round the table.")
 }
