@@ -2,8 +2,9 @@
 import ./art/layout
 import ./dining_room { DiningRoom }
 import ./game
-import ./party { Prop }
-import ./ring { Chair, all_chairs }
+import ./party { Landmark, Prop }
+import ./ring { Chair, all_chairs, chair_count }
+import ./words
 
 // A press that strays by fewer pixels than this is still a click.
 const drag_threshold = 10.0
@@ -50,6 +51,7 @@ fn click_prop(prop: Prop, event: PointerEvent) {
 
 pub view Board() {
   <div class="board" on.pointermove={follow_pointer(event)}>
+    <Bearings/>
     <DiningRoom
       mystery={game.case.mystery}
       scene={game.shown}
@@ -64,6 +66,15 @@ pub view Board() {
     for chair in all_chairs { <ChairButton chair={chair}/> }
     for prop in Prop.all { <PropButton prop={prop}/> }
   </div>
+}
+
+// This is for screen readers. The suspects' rows and the objects' buttons say where the rest are.
+view Bearings() {
+  <p class="sr-only">"The chairs are numbered 1 to {chair_count}, clockwise round the table."</p>
+  <p class="sr-only">"You are in {words.chair_name(game.shown.setup.detective)}."</p>
+  for landmark in Landmark.all {
+    <p class="sr-only">"The {landmark.name} is behind {words.chair_name(landmark.chair)}."</p>
+  }
 }
 
 // It covers a chair and its plate. While an object is held, it also covers the place for that.
