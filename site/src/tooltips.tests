@@ -1,6 +1,6 @@
 // A tooltip never keeps a click from what's under it.
 import test_tabs { css, role, wait }
-import ./helpers { open_game, take_chair }
+import ./helpers { go_to, open_game, take_chair }
 
 with test_tabs
 
@@ -19,5 +19,26 @@ test "a jump from one of the notebook's buttons to another opens that replay" {
     tab.pointer_up()
     expect tab.has_text(css(".desk .caption"), "Blackout 2, with the lights on")
     tab.click("Close")
+  }
+}
+
+// It counts the tooltips, so any that's added later has to be tried too.
+test "the pointer goes through every tooltip, to the page under it" {
+  set_time_limit(120s)
+  (width, height) = each((1366, 900), (844, 390), (390, 700))
+  tab = open_game("/?case=3")
+  tab.resize(width, height)
+  go_to(tab, :playing)
+  owners = ["Sound", "Replay blackout 1", "Replay blackout 2", "Replay blackout 3"]
+  expect tab.count(css("[data-tip]")) == owners.size
+  for owner in owners {
+    tab.hover(owner)
+    wait(1s)
+    (tip, under) = (tab.bounding_box(role(:tooltip)), tab.bounding_box(css("main")))
+
+    // This step fails if anything else is at that point. The last row's tooltip may hang below the
+    // page, where there's nothing to cover.
+    (x, y) = (tip.x + tip.width / 2.0 - under.x, tip.y + tip.height / 2.0 - under.y)
+    if y < under.height { tab.point_at(css("main"), x, y) }
   }
 }
