@@ -72,6 +72,9 @@ html, body { background: #101b1a; }
   text-transform: uppercase;
 }
 
+/* A tooltip may lie over another button, and mustn't take its click. */
+.tooltip { pointer-events: none; }
+
 dialog > header {
   display: flex;
   align-items: center;

@@ -50,7 +50,7 @@ view Page() {
         if game.case.rounds.is_empty() { <Reminder/> } else { <Notebook/> }
       </div>
     </main>
-    <tooltips.Tooltips/>
+    <tooltips.Tooltips popup_class="tooltip"/>
     <toasts.ToastList/>
     if @shows_help { <Help on.close={@shows_help = false}/> }
     if @shows_casebook { <Casebook on.close={@shows_casebook = false}/> }

@@ -32,6 +32,9 @@ test "the pointer goes through every tooltip, to the page under it" {
   owners = ["Sound", "Replay blackout 1", "Replay blackout 2", "Replay blackout 3"]
   expect tab.count(css("[data-tip]")) == owners.size
   for owner in owners {
+    // A scroll hides a tooltip, so the button is brought into view before the pointer comes to it.
+    tab.hover(owner)
+    tab.hover(css(":has(> [aria-label='{owner}']) > :first-child"))
     tab.hover(owner)
     wait(1s)
     (tip, under) = (tab.bounding_box(role(:tooltip)), tab.bounding_box(css("main")))
