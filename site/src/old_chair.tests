@@ -65,7 +65,6 @@ test "at the verdict all six have their old chairs, but an earlier blackout is t
   lights_out(tab)
   tab.click("Replay")
 
-  // The ticket has "his" for the Professor. README.md says why it's "her".
   expect next_endings(tab, 6) == [
     "The Duchess takes chair 3: That is her old chair, 3.",
     "The Bishop keeps chair 5: That is his old chair, 5.",
