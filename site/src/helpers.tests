@@ -87,13 +87,13 @@ pub fn in_place(counts: [Int]) -> List<Text> { counts.map(count => "{count} of 6
 pub fn notebook(tab: BrowserTab) -> List<Text> { tab.texts(css(".move")) }
 
 // Each kind of screen in case 3, with what's saved for it and the keys that are then pressed.
-pub table Stage | entry: Str | keys: Str {
-  fresh         | `"moves":[]` | "h"
-  carrying      | `"moves":[]` | "c"
+pub table Stage | entry: Str                                | keys: Str {
+  fresh         | `"moves":[]`                              | "h"
+  carrying      | `"moves":[]`                              | "c"
   playing       | `"moves":[{"sit":1},{"sit":2},{"sit":3}]` | "h"
-  started_over  | `"erased":[{"sit":1},{"sit":2}]` | ""
-  replaying     | `"moves":[{"sit":0}]` | "r right"
-  rehearsing    | `"moves":[{"sit":1},{"sit":2}]` | "e 1 l 2 l s 3 l"
+  started_over  | `"erased":[{"sit":1},{"sit":2}]`          | ""
+  replaying     | `"moves":[{"sit":0}]`                     | "r right"
+  rehearsing    | `"moves":[{"sit":1},{"sit":2}]`           | "e 1 l 2 l s 3 l"
   solved        | `"moves":[{"sit":0},{"place":["cat",2]}],"stars":3` | ""
   playing_again | `"erased":[{"sit":0},{"place":["cat",2]}],"stars":3` | ""
 }
