@@ -84,3 +84,16 @@ test "the ticks of a rehearsal that's played wait for the lights too" {
   wait(1s)
   expect ticks(tab).size == 6
 }
+
+test "the casebook keeps a case's earlier stars through the darkness of Play it" {
+  tab = open_game("/?case=1")
+  for chair in [3, 4, 3, 1] { take_chair(tab, chair) }
+  for button in ["Play again", "Rehearse", "Take chair 1", "Try it", "Play it"] {
+    tab.click(button)
+  }
+
+  wait(1s)
+  expect prompt(tab) == "Chairs scrape in the dark…" and stars_in_casebook(tab, 1) == 1
+  wait(3s)
+  expect stars_in_casebook(tab, 1) == 3
+}

@@ -1,6 +1,7 @@
 import test_tabs { css }
 import ./helpers {
-  drawn_place, lights_out, listed_steps, prompt, open_game, open_rehearsal, take_chair, try_moves,
+  drawn_place, lights_out, listed_steps, move_prop, prompt, open_game, open_rehearsal, take_chair,
+  try_moves,
 }
 import ./stories { stories }
 
@@ -117,4 +118,32 @@ test "a hint to do nothing is tried as staying put" with test_tabs {
   tab = open_rehearsal(8, ["1"])
   for button in ["Hint", "Show me", "Try it"] { tab.click(button) }
   expect listed_steps(tab) == ["1. Take chair 1", "2. Stay put"]
+}
+
+test "a replay keeps the plan and the hint, but Rehearse keeps only the plan" with test_tabs {
+  tab = open_game("/?case=3")
+  take_chair(tab, 1)
+  for key in ["h", "c", "4", "c"] { tab.press(key) }
+  expect prompt(tab) == "Choose an empty place for the cat."
+  for key in ["r", "escape"] { tab.press(key) }
+  expect prompt(tab) == "Your plan: Move the cat to chair 4."
+  expect tab.texts(css(".hint")) == ["You can finish in 1 blackout. Think about the cat."]
+  expect tab.is_visible("Show me") and not tab.is_visible("Hint")
+  tab.press("e")
+  expect prompt(tab) == "Your plan: Move the cat to chair 4." and tab.count(css(".hint")) == 0
+  expect tab.is_visible("Hint") and not tab.is_visible("Show me")
+}
+
+test "with no short way left, asking again plans nothing, and Undo finds one" with test_tabs {
+  tab = open_game("/?case=10")
+  move_prop(tab, "trifle", 7)
+  lights_out(tab)
+  tab.press("h")
+  expect tab.texts(css(".hint"))
+    == ["From here it would take more than 4 blackouts. Undo, or start over."]
+  expect tab.is_visible("Hint") and not tab.is_visible("Show me")
+  tab.press("h")
+  expect prompt(tab).ends_with("Take a chair, move an object or stay put.")
+  for key in ["u", "h"] { tab.press(key) }
+  expect tab.texts(css(".hint")) == ["You can finish in 4 blackouts. Think about your own chair."]
 }

@@ -1,7 +1,7 @@
 import test_tabs { BrowserTab, css }
 import ./helpers {
   drawn_chair, drawn_place, drawn_seating, lights_out, move_prop, prompt, open_game, open_rehearsal,
-  is_rehearsing, listed_steps, try_moves,
+  is_rehearsing, listed_steps, notebook, take_chair, try_moves,
 }
 
 with test_tabs
@@ -166,4 +166,16 @@ test "a step's replay is called off when another tab changes the steps or the ga
   if each(true, false) { other.press("e") }
   other.press("l")
   expect not tab.is_visible("Everyone stands") and is_rehearsing(tab)
+}
+
+test "in a replay, R starts the latest blackout's, and U closes it and undoes that blackout" {
+  tab = open_game("/?case=3")
+  for chair in [2, 3] { take_chair(tab, chair) }
+  for button in ["Replay blackout 1", "Next", "Next"] { tab.click(button) }
+  tab.press("r")
+  expect tab.texts(css(".desk .caption span"))
+    == ["Blackout 2, with the lights on", "0 of 6 seated"]
+  tab.press("u")
+  expect tab.count(css(".account")) == 0 and notebook(tab) == ["1. Take chair 2"]
+  expect drawn_seating(tab) == [8, 6, 1, 3, 4, 5]
 }

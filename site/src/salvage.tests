@@ -1,6 +1,6 @@
 // What the page keeps of a damaged save, and what it says.
 import test_tabs { BrowserTab, css, open_blank_tab, wait }
-import ./helpers { heading, lights_out, move_prop, open_game, stars_in_casebook }
+import ./helpers { heading, lights_out, move_prop, notebook, open_game, prompt, stars_in_casebook }
 import ./progress { CaseFile, CaseNumber }
 
 const notice = "Some saved progress couldn’t be read."
@@ -77,6 +77,16 @@ test "a dismissed notice stays away while nothing can be saved" with test_tabs {
 test "a save from before Start over could be undone is sound" with test_tabs {
   tab = open_on(bad_second_entry.replace("99", "4"))
   expect first_stars(tab) == [3, 2, 0] and not tab.is_visible(notice)
+}
+
+test "of two entries with one number, the longer offer is kept beside the higher stars"
+    with test_tabs {
+  tab = open_on(
+    `{"latest":3,"files":[[3,{"moves":[],"stars":1,"erased":[{"sit":1}]}],[3,{"moves":[],"stars":0,"erased":[{"sit":0},{"sit":1}]}]]}`
+  )
+  expect tab.is_visible(notice) and prompt(tab) == "Started over. Undo brings back 2 blackouts."
+  tab.press("u")
+  expect notebook(tab) == ["1. Take chair 1", "2. Take chair 2"] and stars_in_casebook(tab, 3) == 1
 }
 
 test "whatever the page saves is read back whole" (saved: Progress) {

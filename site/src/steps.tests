@@ -188,3 +188,30 @@ test "a double click removes one step, and one on any other button plays nothing
   wait(4s)
   expect is_rehearsing(tab) and listed_steps(tab).size == 3 and tab.count(css(".move")) == 0
 }
+
+test "Rehearse leaves an object in the hand only if there's room for another step" {
+  no_room = "There’s no room for more steps. Change or remove one."
+  tab = open_game("/?case=9")
+  for key in ["c", "e"] { tab.press(key) }
+  expect is_rehearsing(tab) and prompt(tab) == "Choose an empty place for the cat."
+  tab.press("3")
+  for _ in 0..8 { tab.press("l") }
+  expect listed_steps(tab)[0] == "1. Move the cat to chair 3"
+  expect outcomes(tab) == in_place([1, 2, 2, 2, 2, 2, 2, 2]) and prompt(tab) == no_room
+  for key in ["escape", "s"] { tab.press(key) }
+  expect prompt(tab) == "Choose an empty place for the sherry."
+  tab.press("e")
+  expect tab.count(css(".held")) == 0 and prompt(tab) == no_room
+  tab.press("u")
+  expect prompt(tab) == "Plan step 8, or stay put, and try it."
+}
+
+test "a change and its plan outlast the replay of another step" {
+  tab = open_rehearsal(9, ["2", "s 4"])
+  for button in ["Change step 2", "Take chair 7", "Replay step 1"] { tab.click(button) }
+  tab.press("escape")
+  expect prompt(tab) == "Your plan: Take chair 7."
+  tab.press("l")
+  expect listed_steps(tab) == ["1. Take chair 2", "2. Take chair 7"]
+  expect outcomes(tab) == in_place([1, 0]) and drawn_seating(tab) == [8, 3, 2, 4, 6, 5]
+}
