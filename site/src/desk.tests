@@ -1,0 +1,33 @@
+import test_tabs { css }
+import ./helpers { is_rehearsing, open_game, take_chair, try_moves }
+
+with test_tabs
+
+test "the desk's name and buttons change for a rehearsal" {
+  tab = open_game("/?case=3")
+  expect tab.attribute(css("#desk"), "aria-label") == "Your move"
+  expect tab.texts(css("#desk button"))
+    == ["Lights out", "Rehearse", "Replay", "Undo", "Start over", "Hint"]
+  tab.click("Rehearse")
+  expect tab.attribute(css("#desk"), "aria-label") == "Rehearsal"
+  expect tab.texts(css("#desk button")) == ["Try it", "Play it", "Leave", "Replay", "Undo", "Hint"]
+}
+
+test "a button keeps the focus as a rehearsal opens and closes" {
+  (real, rehearsing) = each(
+    ("Lights out", "Try it"),
+    ("Rehearse", "Leave"),
+    ("Replay", "Replay"),
+    ("Undo", "Undo"),
+    ("Hint", "Hint"),
+  )
+  tab = open_game("/?case=3")
+  take_chair(tab, 2)
+  tab.click("Rehearse")
+  try_moves(tab, ["3"])
+  tab.focus(rehearsing)
+  tab.press("escape")
+  expect not is_rehearsing(tab) and tab.is_focused(real)
+  tab.press("e")
+  expect is_rehearsing(tab) and tab.is_focused(rehearsing)
+}
