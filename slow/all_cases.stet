@@ -13,8 +13,8 @@ const pinned: List<u32> = [
 ]
 
 fn main() -> u8 {
-  cases = parallel.filled_by(last_case, index => mystery_of(CaseNumber(index + 1)))
-  found = cases.chunks(1000).map(thousand => checksum(thousand))
+  mysteries = parallel.filled_by(last_case, index => mystery_of(CaseNumber(index + 1)))
+  found = mysteries.chunks(1000).map(thousand => checksum(thousand))
   if found != pinned {
     Log.line(
       "Some cases have changed. The checksums are now {found.map(sum => "{sum}").join(", ")}."
@@ -22,6 +22,6 @@ fn main() -> u8 {
     return 1
   }
 
-  Console.print("All {cases.size} cases are as they were.")
+  Console.print("All {mysteries.size} cases are as they were.")
   0
 }

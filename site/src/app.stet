@@ -39,7 +39,7 @@ view Page() {
       <div class="moves">
         if game.phase is :replay(number, round, seated) {
           <Replay number={number} round={round} seated={seated}/>
-        } else if game.case.thief() is some(thief) {
+        } else if game.inquiry.thief() is some(thief) {
           <Verdict thief={thief}/>
         } else {
           <Desk/>
@@ -47,7 +47,7 @@ view Page() {
         if game.scheme is some(scheme) { <StepList scheme={scheme}/> }
       </div>
       <div class="notes">
-        if game.case.rounds.is_empty() { <Reminder/> } else { <Notebook/> }
+        if game.inquiry.rounds.is_empty() { <Reminder/> } else { <Notebook/> }
       </div>
     </main>
     <tooltips.Tooltips popup_class="tooltip"/>

@@ -53,13 +53,13 @@ pub view Board() {
   <div class="board" on.pointermove={follow_pointer(event)}>
     <Bearings/>
     <DiningRoom
-      mystery={game.case.mystery}
+      mystery={game.inquiry.mystery}
       scene={game.shown}
       ticked={game.ticked}
       is_dark={game.is_dark}
       is_rehearsal={game.is_rehearsing}
       held={game.held}
-      is_solved={game.case.is_solved() and not game.is_replaying}
+      is_solved={game.inquiry.is_solved() and not game.is_replaying}
       reason={game.reason}
     />
     if game.is_rehearsing { <p class="banner">"Rehearsal"</p> }

@@ -3,22 +3,22 @@ import ./helpers { drawn_chair, drawn_place, open_game }
 import ./pins
 
 test "a cold case can be solved in its par, and in no fewer blackouts" {
-  case = cold_case(each(11..51))
-  way = search.shortest_way(case.habits, case.start, case.old_seating, longest_par)
-  expect way?.size == case.par
-  expect case.count_placed(case.start) == 0
+  mystery = cold_case(each(11..51))
+  way = search.shortest_way(mystery.habits, mystery.start, mystery.old_seating, longest_par)
+  expect way?.size == mystery.par
+  expect mystery.count_placed(mystery.start) == 0
 }
 
 test "each object matters to somebody" {
-  case = cold_case(each(9991..=9999))
-  expect Prop.all.all(prop => case.habits.any(habit => habit.focus == :prop(prop)))
+  mystery = cold_case(each(9991..=9999))
+  expect Prop.all.all(prop => mystery.habits.any(habit => habit.focus == :prop(prop)))
 }
 
 // Links and saved moves name a case by its number, so a change here would spoil them.
 test "a number always gives the same case" {
-  case = cold_case(12)
-  expect case.title == "The Outrage at Nether Wallow"
-  expect (case.start.seating, case.old_seating) == ([4, 3, 6, 1, 0, 5], [6, 5, 2, 4, 1, 3])
+  mystery = cold_case(12)
+  expect mystery.title == "The Outrage at Nether Wallow"
+  expect (mystery.start.seating, mystery.old_seating) == ([4, 3, 6, 1, 0, 5], [6, 5, 2, 4, 1, 3])
 }
 
 expect pins.describe(cold_case(11))
@@ -41,8 +41,8 @@ test "anyone can be the thief, and each has a confession of their own" {
     (12, Suspect.actress, "for a prop, darling"),
     (11, Suspect.nephew, "How frightfully odd"),
   )
-  case = cold_case(number)
-  expect case.thief == thief and case.confession.contains(words)
+  mystery = cold_case(number)
+  expect mystery.thief == thief and mystery.confession.contains(words)
 }
 
 // The other tests run as native code, and the page makes its cases in JavaScript.

@@ -91,8 +91,8 @@ fn prompt() -> Text {
     return "Started over. Undo brings back {words.blackouts(erased.rounds.size)}."
   }
 
-  latest = game.case.rounds.last() else return "Take any chair, or move one object on the table."
-  placed = game.case.mystery.count_placed(latest.after)
+  latest = game.inquiry.rounds.last() else return "Take any chair, or move one object on the table."
+  placed = game.inquiry.mystery.count_placed(latest.after)
   "{words.in_place(placed)}. Take a chair, move an object or stay put."
 }
 

@@ -7,12 +7,12 @@ import ./party { Habit, Suspect }
 import ./words
 
 pub view Brief() {
-  live mystery = game.case.mystery
+  live mystery = game.inquiry.mystery
 
   <section class="brief">
     <div class="heading">
       <h2>"{game.number}. {@mystery.title}"</h2>
-      <p class="tally">"{words.blackouts(game.case.rounds.size)} · par {@mystery.par}"</p>
+      <p class="tally">"{words.blackouts(game.inquiry.rounds.size)} · par {@mystery.par}"</p>
     </div>
     <p>{@mystery.brief}</p>
   </section>
@@ -26,7 +26,7 @@ pub view Suspects() {
     </div>
     <ol>
       for suspect in Suspect.all {
-        <SuspectRow suspect={suspect} habit={game.case.mystery.habits[Int(suspect)]}/>
+        <SuspectRow suspect={suspect} habit={game.inquiry.mystery.habits[Int(suspect)]}/>
       }
     </ol>
   </section>
@@ -40,7 +40,7 @@ view SuspectRow(suspect: Suspect, habit: Habit) {
     game.on_show.room().chair_of(suspect)
   }
 
-  live then = game.case.mystery.old_chair(suspect)
+  live then = game.inquiry.mystery.old_chair(suspect)
 
   <li
     class="suspect"

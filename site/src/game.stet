@@ -24,10 +24,10 @@ live saved_moves = saved.so_far.moves(@number)
 live saved_steps = saved.so_far.steps(@number)
 
 pub var number: CaseNumber = @number_in_address else saved.so_far.latest
-pub var case = saved.so_far.resume(@number)
+pub var inquiry = saved.so_far.resume(@number)
 pub var phase = Phase.lit
 
-// The rehearsal that's open, if any. `case` stays the real game all through it.
+// The rehearsal that's open, if any. `inquiry` stays the real game all through it.
 pub var scheme: Rehearsal? = none
 
 // The index of the step that Try it will replace. With none, it adds one.
@@ -49,11 +49,11 @@ pub live is_rehearsing = @scheme is not none
 pub live on_show = match (@scheme, @changing) {
   (some(scheme), some(index)) => scheme.before(index)
   (some(scheme), none) => scheme.imagined
-  (none, _) => @case
+  (none, _) => @inquiry
 }
 
 // The real blackouts, and then those of the steps that run.
-live rounds = @scheme?.imagined.rounds else @case.rounds
+live rounds = @scheme?.imagined.rounds else @inquiry.rounds
 
 pub live setup = @on_show.room().setup
 live next_move = @plan else Move.sit(@setup.detective)
@@ -62,14 +62,14 @@ pub live is_replaying = @phase is :replay(_, _, _)
 live is_stuck = @scheme is some(scheme) and not scheme.can_add() and @changing is none
 pub live can_plan = @phase == :lit and not @on_show.is_solved() and not @is_stuck
 pub live can_go_ahead = @can_plan and @held is none
-pub live can_start_over = not @is_dark and not @is_rehearsing and not @case.rounds.is_empty()
-pub live can_replay = not @is_dark and (@scheme?.reach() else @case.rounds.size) > 0
+pub live can_start_over = not @is_dark and not @is_rehearsing and not @inquiry.rounds.is_empty()
+pub live can_replay = not @is_dark and (@scheme?.reach() else @inquiry.rounds.size) > 0
 
 pub live can_get_hint =
   @can_plan or (@phase == :lit and not @on_show.is_solved() and @hint?.move is none)
 
 // After starting over, this is the game that Undo brings back.
-pub live offer = saved.so_far.offer(@number, @case.mystery)
+pub live offer = saved.so_far.offer(@number, @inquiry.mystery)
 
 pub live can_undo = match @scheme {
   some(scheme) => not scheme.steps.is_empty()
@@ -82,22 +82,22 @@ pub live shown = match @phase {
 }
 
 // The plates are ticked for this scene. In the dark it stands still, so that no tick comes early.
-pub live ticked = if @is_dark { scene.planning(@case.room(), @plan) } else { @shown }
+pub live ticked = if @is_dark { scene.planning(@inquiry.room(), @plan) } else { @shown }
 
 // In a replay, this is why the latest suspect to sit down chose that chair.
 pub live reason = if @phase is :replay(_, round, seated) and seated > 0 {
-  some(reasons.explain(Suspect.all[seated - 1], @case.mystery.habits, round.before, round.move))
+  some(reasons.explain(Suspect.all[seated - 1], @inquiry.mystery.habits, round.before, round.move))
 } else {
   none
 }
 
 // The player may leave at any moment of a blackout, so all through it, it's already saved, once.
 tested claim if @phase is :dark(earlier, round, _) {
-  @saved_moves == @case.moves() + earlier + [round.move]
+  @saved_moves == @inquiry.moves() + earlier + [round.move]
 }
 
 // A rehearsal always starts from the real game, and there's none once that's solved.
-tested claim if @scheme is some(scheme) { scheme.real == @case and not @case.is_solved() }
+tested claim if @scheme is some(scheme) { scheme.real == @inquiry and not @inquiry.is_solved() }
 
 // The address says which case is open, so that links and the Back button work. Without a number
 // that makes sense, it's given the number of the case that's showing.
@@ -116,7 +116,7 @@ task follow_address {
 task follow_saved_moves {
   restart on @saved_moves
 
-  var played = @case.moves()
+  var played = @inquiry.moves()
   if @phase is :dark(earlier, round, _) { played.extend(earlier + [round.move]) }
   if @saved_moves != played { show_saved() }
 }
@@ -124,7 +124,7 @@ task follow_saved_moves {
 task follow_saved_steps {
   restart on @saved_steps
 
-  if @scheme is some(scheme) and scheme.steps != @saved_steps { show(@case) }
+  if @scheme is some(scheme) and scheme.steps != @saved_steps { show(@inquiry) }
 }
 
 // A blackout's stars are saved at once, but showing them in the dark would give the verdict away.
@@ -188,7 +188,7 @@ pub fn go_ahead() {
 }
 
 fn lights_out() {
-  var next = copy @case
+  var next = copy @inquiry
   if not next.play(@next_move) { return }
   @stars_before_dark = saved.so_far.stars(@number)
   saved.record(@number, next)
@@ -210,7 +210,7 @@ action darken(next: Inquiry) {
   skip if running
 
   last = next.rounds.size - 1
-  earlier = next.rounds[@case.rounds.size..last].map(round => round.move)
+  earlier = next.rounds[@inquiry.rounds.size..last].map(round => round.move)
   for seated in 0..=suspect_count {
     @phase = :dark(earlier, next.rounds[last], seated)
     if seated == 0 { sound.lights_out() } else { sound.sit_down(seated - 1) }
@@ -254,7 +254,7 @@ pub fn cancel() {
   } else if @can_plan and @plan is not none {
     @plan = none
   } else if @changing is not none {
-    show(@case)
+    show(@inquiry)
   } else {
     leave_rehearsal()
   }
@@ -264,12 +264,12 @@ pub fn replay_latest() {
   if @can_replay { start_replay(@rounds.size - 1) }
 }
 
-pub fn replay_step(index: Int) { start_replay(@case.rounds.size + index) }
+pub fn replay_step(index: Int) { start_replay(@inquiry.rounds.size + index) }
 
 pub fn undo() {
   if not @can_undo { return }
   if @scheme is some(scheme) { return remove_step(scheme.steps.size - 1) }
-  earlier = @offer else @case.undone()
+  earlier = @offer else @inquiry.undone()
   saved.record(@number, earlier)
   show(earlier)
 }
@@ -277,13 +277,13 @@ pub fn undo() {
 pub fn start_over() {
   if not @can_start_over { return }
   saved.start_over(@number)
-  show(Inquiry(@case.mystery))
+  show(Inquiry(@inquiry.mystery))
 }
 
 // The plan is kept, if it can be tried after the steps that are already there.
 pub fn rehearse() {
   if @is_rehearsing or not @can_plan { return }
-  @scheme = Rehearsal(@case, @saved_steps)
+  @scheme = Rehearsal(@inquiry, @saved_steps)
   @hint = none
   if not @can_plan { let_go() }
   if @plan is some(move) and not (@can_plan and @setup.allows(move)) { @plan = none }
@@ -292,13 +292,13 @@ pub fn rehearse() {
 pub fn leave_rehearsal() {
   if not @is_rehearsing { return }
   @scheme = none
-  show(@case)
+  show(@inquiry)
 }
 
 // Asking again calls the change off.
 pub fn change_step(index: Int) {
   was_changing = @changing == index
-  show(@case)
+  show(@inquiry)
   if not was_changing { @changing = index }
 }
 
@@ -312,7 +312,7 @@ pub fn remove_step(index: Int) {
 
 fn keep_steps(steps: Steps) {
   saved.keep_steps(@number, steps)
-  show(@case)
+  show(@inquiry)
 }
 
 // This cuts any darkness short. Its blackouts have been saved, so they aren't lost.
@@ -329,7 +329,7 @@ fn show(take next: Inquiry) {
     none
   }
 
-  @case = next
+  @inquiry = next
   @phase = :lit
   @changing = none
   @plan = none

@@ -16,11 +16,11 @@ pub type Nudge = nothing | chair | prop(Prop)
 // The facts that a hint puts into words.
 pub data Advice { move: Move, blackouts: Int, is_par_lost: Bool, nudge: Nudge }
 
-pub fn advice_for(case: Inquiry) -> Advice? {
-  require not case.is_solved()
-  spec habits = case.mystery.habits
-  spec goal = case.mystery.old_seating
-  spec now = case.room()
+pub fn advice_for(inquiry: Inquiry) -> Advice? {
+  require not inquiry.is_solved()
+  spec habits = inquiry.mystery.habits
+  spec goal = inquiry.mystery.old_seating
+  spec now = inquiry.room()
 
   claim (result is none) == needs_at_least(habits, now, goal, longest_par + 1)
   claim never panics
@@ -34,7 +34,8 @@ pub fn advice_for(case: Inquiry) -> Advice? {
 
   // Par is lost exactly when no way fits in the blackouts that are left of it.
   claim if result is some(advice) {
-    advice.is_par_lost == needs_at_least(habits, now, goal, case.mystery.par - case.rounds.size + 1)
+    advice.is_par_lost
+      == needs_at_least(habits, now, goal, inquiry.mystery.par - inquiry.rounds.size + 1)
   }
 
   // The nudge names what the move changes.
@@ -47,27 +48,27 @@ pub fn advice_for(case: Inquiry) -> Advice? {
     }
   }
 
-  mystery = case.mystery
-  way = try search.shortest_way(mystery.habits, case.room(), mystery.old_seating, longest_par)
+  mystery = inquiry.mystery
+  way = try search.shortest_way(mystery.habits, inquiry.room(), mystery.old_seating, longest_par)
   proof ways.first_move_helps(habits, now, goal, way)
   move = way[0]
   Advice {
     move,
     blackouts: way.size,
-    is_par_lost: case.rounds.size + way.size > mystery.par,
+    is_par_lost: inquiry.rounds.size + way.size > mystery.par,
     nudge: match move {
-      :sit(chair) if chair == case.room().setup.detective => :nothing
+      :sit(chair) if chair == inquiry.room().setup.detective => :nothing
       :sit(_) => :chair
       :place(prop, _) => :prop(prop)
     },
   }
 }
 
-pub fn hint_for(case: Inquiry) -> Hint {
-  require not case.is_solved()
-  claim result.move == advice_for(case)?.move
+pub fn hint_for(inquiry: Inquiry) -> Hint {
+  require not inquiry.is_solved()
+  claim result.move == advice_for(inquiry)?.move
 
-  advice = advice_for(case) else return Hint {
+  advice = advice_for(inquiry) else return Hint {
     text: "From here it would take more than {words.blackouts(longest_par)}. Undo, or start over.",
     move: none,
   }

@@ -6,18 +6,18 @@ import ./helpers {
 import ./stories { stories }
 
 test "following the hints solves each case in par" {
-  var case = Inquiry(stories[each(0..stories.size)])
-  for left in reverse 1..=case.mystery.par {
-    hint = hint_for(case)
+  var inquiry = Inquiry(stories[each(0..stories.size)])
+  for left in reverse 1..=inquiry.mystery.par {
+    hint = hint_for(inquiry)
     move = hint.move else panic("there's a way")
 
     // On the way to par, it counts down, and never says that par is out of reach.
     expect hint.text.starts_with("You can finish in {left} blackout")
     if move is :place(prop, _) { expect hint.text.ends_with("Think about the {prop.name}.") }
-    expect case.play(move)
+    expect inquiry.play(move)
   }
 
-  expect case.stars() == 3
+  expect inquiry.stars() == 3
 }
 
 fn said(blackouts: Int, is_par_lost: Bool, nudge: Nudge) -> Text {
@@ -42,8 +42,8 @@ test "doing nothing means staying in the present chair" {
 }
 
 test "a hint says so when there's no short way left" {
-  case = Inquiry.resume(stories[9], [:place(:trifle, 6)])
-  expect hint_for(case) == Hint {
+  inquiry = Inquiry.resume(stories[9], [:place(:trifle, 6)])
+  expect hint_for(inquiry) == Hint {
     text: "From here it would take more than 4 blackouts. Undo, or start over.",
     move: none,
   }

@@ -106,28 +106,28 @@ pub fn Inquiry.thief(self) -> Suspect? {
 }
 
 // A case's moves are all that's saved, and they bring back the very same case.
-pub proof fn resumes_exactly(case: Inquiry) {
-  claim Inquiry.resume(case.mystery, case.moves()) == case
+pub proof fn resumes_exactly(inquiry: Inquiry) {
+  claim Inquiry.resume(inquiry.mystery, inquiry.moves()) == inquiry
 
-  again = Inquiry.resume(case.mystery, case.moves())
-  prove every i in 0..again.rounds.size { again.rounds[i] == case.rounds[i] }
+  again = Inquiry.resume(inquiry.mystery, inquiry.moves())
+  prove every i in 0..again.rounds.size { again.rounds[i] == inquiry.rounds[i] }
 }
 
 // The claims about the search speak of `outcome`, and that's what a player really gets.
-pub proof fn follows_its_moves(case: Inquiry) {
-  claim outcome(case.mystery.habits, case.mystery.start, case.moves()) == case.room()
+pub proof fn follows_its_moves(inquiry: Inquiry) {
+  claim outcome(inquiry.mystery.habits, inquiry.mystery.start, inquiry.moves()) == inquiry.room()
 
-  prove every n in 0..=case.rounds.size {
-    outcome(case.mystery.habits, case.mystery.start, case.moves()[..n])
-      == if n == 0 { case.mystery.start } else { case.rounds[n - 1].after }
+  prove every n in 0..=inquiry.rounds.size {
+    outcome(inquiry.mystery.habits, inquiry.mystery.start, inquiry.moves()[..n])
+      == if n == 0 { inquiry.mystery.start } else { inquiry.rounds[n - 1].after }
   }
 }
 
-pub proof fn nobody_beats_par(case: Inquiry) {
+pub proof fn nobody_beats_par(inquiry: Inquiry) {
   require needs_exactly(
-    case.mystery.habits, case.mystery.start, case.mystery.old_seating, case.mystery.par,
+    inquiry.mystery.habits, inquiry.mystery.start, inquiry.mystery.old_seating, inquiry.mystery.par,
   )
-  claim if case.is_solved() { case.rounds.size >= case.mystery.par }
+  claim if inquiry.is_solved() { inquiry.rounds.size >= inquiry.mystery.par }
 
-  follows_its_moves(case)
+  follows_its_moves(inquiry)
 }

@@ -6,14 +6,14 @@ import ./party { Habit }
 import ./ring { Chair }
 
 // The whole puzzle, without its prose. Chairs count from 0.
-pub fn describe(case: Mystery) -> Text {
-  setup = case.start.setup
-  "{case.title}: {case.habits.map(habit_code).join(", ")}; from {digits(case.start.seating)}"
-    + " to {digits(case.old_seating)}; you {setup.detective}; objects {digits(setup.props)};"
-    + " par {case.par}; thief {case.thief.name}"
+pub fn describe(mystery: Mystery) -> Text {
+  setup = mystery.start.setup
+  "{mystery.title}: {mystery.habits.map(habit_code).join(", ")}; from {digits(mystery.start.seating)}"
+    + " to {digits(mystery.old_seating)}; you {setup.detective}; objects {digits(setup.props)};"
+    + " par {mystery.par}; thief {mystery.thief.name}"
 }
 
-pub fn checksum(cases: [Mystery]) -> u32 { crc32(0, cases.map(describe).join("\n")) }
+pub fn checksum(mysteries: [Mystery]) -> u32 { crc32(0, mysteries.map(describe).join("\n")) }
 
 fn digits(chairs: [Chair]) -> Text { chairs.map(chair => "{chair}").join("") }
 

@@ -64,15 +64,17 @@ pub fn Progress.resume(self, number: CaseNumber) -> Inquiry {
   claim result.mystery == mystery_of(number)
 
   // Whichever game of this case had its moves recorded, that's the game that comes back.
-  claim every case: Inquiry {
-    if case.mystery == result.mystery and case.moves() == @moves(number) { result == case }
+  claim every inquiry: Inquiry {
+    if inquiry.mystery == result.mystery and inquiry.moves() == @moves(number) { result == inquiry }
   }
 
   resumed = Inquiry.resume(mystery_of(number), @moves(number))
-  prove every case: Inquiry {
-    if case.mystery == resumed.mystery and case.moves() == @moves(number) { resumed == case }
+  prove every inquiry: Inquiry {
+    if inquiry.mystery == resumed.mystery and inquiry.moves() == @moves(number) {
+      resumed == inquiry
+    }
   } by {
-    resumes_exactly(case)
+    resumes_exactly(inquiry)
   }
 
   resumed
@@ -104,11 +106,11 @@ pub fn Progress.keep_steps(edit self, number: CaseNumber, steps: Steps) {
     other == number or @files.get(other) == (old @files).get(other)
   }
 
-  // Rehearsing changes no case's blackouts, stars or offer.
-  claim every case: CaseNumber {
-    @moves(case) == old @moves(case)
-      and @stars(case) == old @stars(case)
-      and @erased(case) == old @erased(case)
+  // Rehearsing changes no blackouts, stars or offer, in this case or any other.
+  claim every other: CaseNumber {
+    @moves(other) == old @moves(other)
+      and @stars(other) == old @stars(other)
+      and @erased(other) == old @erased(other)
   }
 
   @files.get_or_insert(number, CaseFile {}).steps = steps
@@ -156,17 +158,19 @@ pub fn Progress.offer(self, number: CaseNumber, mystery: Mystery) -> Inquiry? {
   claim if @erased(number).is_empty() { result is none }
 
   // Whichever game was erased, that's the game that comes back.
-  claim every case: Inquiry {
-    if case.mystery == mystery and case.moves() == @erased(number) and case.rounds.size > 0 {
-      result == case
+  claim every inquiry: Inquiry {
+    if inquiry.mystery == mystery
+        and inquiry.moves() == @erased(number)
+        and inquiry.rounds.size > 0 {
+      result == inquiry
     }
   }
 
   resumed = Inquiry.resume(mystery, @erased(number))
-  prove every case: Inquiry {
-    if case.mystery == mystery and case.moves() == @erased(number) { resumed == case }
+  prove every inquiry: Inquiry {
+    if inquiry.mystery == mystery and inquiry.moves() == @erased(number) { resumed == inquiry }
   } by {
-    resumes_exactly(case)
+    resumes_exactly(inquiry)
   }
 
   if resumed.rounds.is_empty() { none } else { resumed }

@@ -7,7 +7,7 @@ import ./party { suspect_count }
 import ./words
 
 pub view Replay(number: Int, round: Round, seated: Int) {
-  live step = number - game.case.rounds.size
+  live step = number - game.inquiry.rounds.size
 
   <section id="desk" class="desk" aria-label="Replay">
     <p class="caption">
@@ -22,7 +22,7 @@ pub view Replay(number: Int, round: Round, seated: Int) {
     </p>
     <div class="account" role="status">
       if game.reason is some(reason) {
-        old_chair = game.case.mystery.old_chair(reason.suspect)
+        old_chair = game.inquiry.mystery.old_chair(reason.suspect)
         <h3>{narration.headline(reason)}</h3>
         <p>{narration.account(reason, round.after, old_chair)}</p>
       } else {
@@ -49,10 +49,10 @@ pub view Replay(number: Int, round: Round, seated: Int) {
 // The moves so far, each of which can be replayed.
 pub view Notebook() {
   <ol aria-label="Blackouts so far">
-    for index, round in game.case.rounds key index {
+    for index, round in game.inquiry.rounds key index {
       <li>
         <span class="move">"{index + 1}. {words.move_text(round.move, round.before.setup)}"</span>
-        <span class="placed">{words.in_place(game.case.mystery.count_placed(round.after))}</span>
+        <span class="placed">{words.in_place(game.inquiry.mystery.count_placed(round.after))}</span>
         <button
           class="ghost small"
           aria-label="Replay blackout {index + 1}"

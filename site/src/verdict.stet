@@ -8,8 +8,8 @@ import ./progress
 import ./words
 
 pub view Verdict(thief: Suspect) {
-  live mystery = game.case.mystery
-  live count = game.case.rounds.size
+  live mystery = game.inquiry.mystery
+  live count = game.inquiry.rounds.size
 
   <section class="desk verdict" aria-label="The verdict">
     <div role="status">
@@ -20,7 +20,7 @@ pub view Verdict(thief: Suspect) {
       <blockquote>"“{@mystery.confession}”"</blockquote>
     </div>
     <p class="score">
-      <StarRow stars={game.case.stars()}/>
+      <StarRow stars={game.inquiry.stars()}/>
       if @count == @mystery.par {
         "Solved in {words.blackouts(@count)}. Nobody could do it in fewer."
       } else {
