@@ -1,4 +1,6 @@
-// Puts a suspect's reason into sentences. All that they say of a chair comes from the Reason.
+// Puts a suspect's reason into sentences. Which chairs were free, and how they compare, comes from
+// the Reason, and is proved. Two things don't, and are only tested: which chair is the old one, and
+// who has a chair that had gone.
 import ./party { Suspect }
 import ./reasons { Reason }
 import ./ring { Chair, distance }
@@ -76,7 +78,7 @@ fn about_old_chair(reason: Reason, after: Room, chair: Chair) -> Text {
   named = "{their} old chair, {chair + 1}"
   subject = named[..1].upper_ascii() + named[1..]
   is_free = reason.free.has(chair)
-  match reason.standing_of(chair) {
+  match reason.compare(chair) {
     :chosen => "That is {named}."
     :would_win => "{reason.suspect.they} would have taken {named}, but {who_has(chair, after)}."
     :fits_worse if is_free => "{subject}, is free, but suits {their} habit less well."

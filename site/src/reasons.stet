@@ -22,9 +22,9 @@ pub data Reason {
 }
 
 // How a chair, whether or not it's free, compares with the one that was chosen.
-pub type Standing = chosen | would_win | loses_tie | fits_worse
+pub type Comparison = chosen | would_win | loses_tie | fits_worse
 
-pub fn Reason.standing_of(self, chair: Chair) -> Standing {
+pub fn Reason.compare(self, chair: Chair) -> Comparison {
   claim (result == :chosen) == (chair == @chosen)
   claim (result == :fits_worse) == @wish.prefers(@chosen, chair)
   claim if result == :loses_tie {
@@ -97,7 +97,7 @@ pub fn explain(suspect: Suspect, habits: Habits, room: Room, move: Move) -> Reas
   // Nobody is wrongly blamed, or let off. A chair would win exactly if someone has it, and the rule
   // of the game would have picked it over all the free ones.
   claim every chair: Chair {
-    (result.standing_of(chair) == :would_win)
+    (result.compare(chair) == :would_win)
       == (not result.free.has(chair)
         and every other in result.free { beats(chair, other, result.wish, result.own) })
   }

@@ -20,7 +20,7 @@ test "a later suspect's reason has the chairs that had gone, and the one that ti
 
 test "each chair is compared with the chosen one, whether or not it's free" {
   reason = explain(:professor, thirsty, start, :sit(7))
-  expect all_chairs.map(chair => reason.standing_of(chair).name) == [
+  expect all_chairs.map(chair => reason.compare(chair).name) == [
     "loses_tie", "would_win", "would_win", "would_win", "chosen", "fits_worse", "fits_worse",
     "fits_worse",
   ]
@@ -28,6 +28,6 @@ test "each chair is compared with the chosen one, whether or not it's free" {
 
 test "a taken chair that fits as well would only win if it comes first" {
   // The Bishop, from chair 1, finds the Duchess by the sherry, and you on one side of her.
-  expect explain(:bishop, thirsty, start, :sit(1)).standing_of(1) == :would_win
-  expect explain(:bishop, thirsty, start, :sit(3)).standing_of(3) == :loses_tie
+  expect explain(:bishop, thirsty, start, :sit(1)).compare(1) == :would_win
+  expect explain(:bishop, thirsty, start, :sit(3)).compare(3) == :loses_tie
 }
