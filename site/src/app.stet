@@ -44,7 +44,7 @@ view Page() {
         } else {
           <Desk/>
         }
-        if game.scheme is some(scheme) { <StepList scheme={scheme}/> }
+        if game.rehearsal is some(rehearsal) { <StepList rehearsal={rehearsal}/> }
       </div>
       <div class="notes">
         if game.inquiry.rounds.is_empty() { <Reminder/> } else { <Notebook/> }

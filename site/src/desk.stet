@@ -28,12 +28,12 @@ pub view Desk() {
           "Lights out"
         }
       </button>
-      if game.scheme is some(scheme) {
+      if game.rehearsal is some(rehearsal) {
         // Change may scroll this under the pointer, so the second half of a double click is
         // ignored.
         <button
           class={if @would_do_it { "primary" } else { "play" }}
-          disabled={not scheme.can_play()}
+          disabled={not rehearsal.can_play()}
           on.click={if event.click_count < 2 { game.play_rehearsal() }}
         >
           <Icon name={icons.lightbulb_off}/>
@@ -86,7 +86,7 @@ fn prompt() -> Text {
   if game.is_dark { return "Chairs scrape in the dark…" }
   if game.held is some(prop) { return "Choose an empty place for the {prop.name}." }
   if game.plan is some(move) { return "Your plan: {words.move_text(move, game.setup)}." }
-  if game.scheme is some(scheme) { return rehearsal_prompt(scheme) }
+  if game.rehearsal is some(rehearsal) { return rehearsal_prompt(rehearsal) }
   if game.offer is some(erased) {
     return "Started over. Undo brings back {words.blackouts(erased.rounds.size)}."
   }
@@ -96,24 +96,24 @@ fn prompt() -> Text {
   "{words.in_place(placed)}. Take a chair, move an object or stay put."
 }
 
-fn rehearsal_prompt(scheme: Rehearsal) -> Text {
+fn rehearsal_prompt(rehearsal: Rehearsal) -> Text {
   if game.changing is some(index) {
     return "Change step {index + 1}: plan a move, or stay put, and try it."
   }
 
-  imagined = scheme.imagined
+  imagined = rehearsal.imagined
   if imagined.is_solved() {
     return "That would do it, in {words.blackouts(imagined.rounds.size)}."
   }
 
-  if scheme.is_blocked() {
-    return "Step {scheme.reach() + 1} is blocked. Change, move or remove it."
+  if rehearsal.is_blocked() {
+    return "Step {rehearsal.reach() + 1} is blocked. Change, move or remove it."
   }
 
-  if not scheme.can_add() {
+  if not rehearsal.can_add() {
     return "There’s no room for more steps. Change or remove one."
   }
 
-  if scheme.steps.is_empty() { return "Nothing counts here. Plan a move, and try it." }
-  "Plan step {scheme.steps.size + 1}, or stay put, and try it."
+  if rehearsal.steps.is_empty() { return "Nothing counts here. Plan a move, and try it." }
+  "Plan step {rehearsal.steps.size + 1}, or stay put, and try it."
 }

@@ -28,7 +28,7 @@ pub var inquiry = saved.so_far.resume(@number)
 pub var phase = Phase.lit
 
 // The rehearsal that's open, if any. `inquiry` stays the real game all through it.
-pub var scheme: Rehearsal? = none
+pub var rehearsal: Rehearsal? = none
 
 // The index of the step that Try it will replace. With none, it adds one.
 pub var changing: Int? = none
@@ -43,27 +43,27 @@ pub var hint: Hint? = none
 
 var stars_before_dark: Stars = 0
 
-pub live is_rehearsing = @scheme is not none
+pub live is_rehearsing = @rehearsal is not none
 
 // The game, real or imagined, whose room is on the table.
-pub live on_show = match (@scheme, @changing) {
-  (some(scheme), some(index)) => scheme.before(index)
-  (some(scheme), none) => scheme.imagined
+pub live on_show = match (@rehearsal, @changing) {
+  (some(rehearsal), some(index)) => rehearsal.before(index)
+  (some(rehearsal), none) => rehearsal.imagined
   (none, _) => @inquiry
 }
 
 // The real blackouts, and then those of the steps that run.
-live rounds = @scheme?.imagined.rounds else @inquiry.rounds
+live rounds = @rehearsal?.imagined.rounds else @inquiry.rounds
 
 pub live setup = @on_show.room().setup
 live next_move = @plan else Move.sit(@setup.detective)
 pub live is_dark = @phase is :dark(_, _, _)
 pub live is_replaying = @phase is :replay(_, _, _)
-live is_stuck = @scheme is some(scheme) and not scheme.can_add() and @changing is none
+live is_stuck = @rehearsal is some(rehearsal) and not rehearsal.can_add() and @changing is none
 pub live can_plan = @phase == :lit and not @on_show.is_solved() and not @is_stuck
 pub live can_go_ahead = @can_plan and @held is none
 pub live can_start_over = not @is_dark and not @is_rehearsing and not @inquiry.rounds.is_empty()
-pub live can_replay = not @is_dark and (@scheme?.reach() else @inquiry.rounds.size) > 0
+pub live can_replay = not @is_dark and (@rehearsal?.reach() else @inquiry.rounds.size) > 0
 
 pub live can_get_hint =
   @can_plan or (@phase == :lit and not @on_show.is_solved() and @hint?.move is none)
@@ -71,8 +71,8 @@ pub live can_get_hint =
 // After starting over, this is the game that Undo brings back.
 pub live offer = saved.so_far.offer(@number, @inquiry.mystery)
 
-pub live can_undo = match @scheme {
-  some(scheme) => not scheme.steps.is_empty()
+pub live can_undo = match @rehearsal {
+  some(rehearsal) => not rehearsal.steps.is_empty()
   none => @can_start_over or @offer is not none
 }
 
@@ -97,7 +97,9 @@ tested claim if @phase is :dark(earlier, round, _) {
 }
 
 // A rehearsal always starts from the real game, and there's none once that's solved.
-tested claim if @scheme is some(scheme) { scheme.real == @inquiry and not @inquiry.is_solved() }
+tested claim if @rehearsal is some(rehearsal) {
+  rehearsal.real == @inquiry and not @inquiry.is_solved()
+}
 
 // The address says which case is open, so that links and the Back button work. Without a number
 // that makes sense, it's given the number of the case that's showing.
@@ -108,7 +110,7 @@ task follow_address {
   saved.note_opened(wanted)
   if wanted == @number { return }
   @number = wanted
-  @scheme = none
+  @rehearsal = none
   show_saved()
 }
 
@@ -124,7 +126,7 @@ task follow_saved_moves {
 task follow_saved_steps {
   restart on @saved_steps
 
-  if @scheme is some(scheme) and scheme.steps != @saved_steps { show(@inquiry) }
+  if @rehearsal is some(rehearsal) and rehearsal.steps != @saved_steps { show(@inquiry) }
 }
 
 // A blackout's stars are saved at once, but showing them in the dark would give the verdict away.
@@ -180,9 +182,9 @@ pub fn ask_for_hint() {
 pub fn go_ahead() {
   if not @can_go_ahead { return }
   step = step_for(@plan, @setup)
-  match (@scheme, @changing) {
-    (some(scheme), some(index)) => keep_steps(scheme.with_changed(index, step))
-    (some(scheme), none) => keep_steps(scheme.with_added(step))
+  match (@rehearsal, @changing) {
+    (some(rehearsal), some(index)) => keep_steps(rehearsal.with_changed(index, step))
+    (some(rehearsal), none) => keep_steps(rehearsal.with_added(step))
     (none, _) => lights_out()
   }
 }
@@ -196,7 +198,7 @@ fn lights_out() {
 }
 
 pub fn play_rehearsal() {
-  played = copy @scheme else return
+  played = copy @rehearsal else return
   if not played.can_play() { return }
   @stars_before_dark = saved.so_far.stars(@number)
   saved.play_out(@number, played)
@@ -268,7 +270,7 @@ pub fn replay_step(index: Int) { start_replay(@inquiry.rounds.size + index) }
 
 pub fn undo() {
   if not @can_undo { return }
-  if @scheme is some(scheme) { return remove_step(scheme.steps.size - 1) }
+  if @rehearsal is some(rehearsal) { return remove_step(rehearsal.steps.size - 1) }
   earlier = @offer else @inquiry.undone()
   saved.record(@number, earlier)
   show(earlier)
@@ -283,7 +285,7 @@ pub fn start_over() {
 // The plan is kept, if it can be tried after the steps that are already there.
 pub fn rehearse() {
   if @is_rehearsing or not @can_plan { return }
-  @scheme = Rehearsal(@inquiry, @saved_steps)
+  @rehearsal = Rehearsal(@inquiry, @saved_steps)
   @hint = none
   if not @can_plan { let_go() }
   if @plan is some(move) and not (@can_plan and @setup.allows(move)) { @plan = none }
@@ -291,7 +293,7 @@ pub fn rehearse() {
 
 pub fn leave_rehearsal() {
   if not @is_rehearsing { return }
-  @scheme = none
+  @rehearsal = none
   show(@inquiry)
 }
 
@@ -303,11 +305,11 @@ pub fn change_step(index: Int) {
 }
 
 pub fn swap_with_next(index: Int) {
-  if @scheme is some(scheme) { keep_steps(scheme.with_swapped(index)) }
+  if @rehearsal is some(rehearsal) { keep_steps(rehearsal.with_swapped(index)) }
 }
 
 pub fn remove_step(index: Int) {
-  if @scheme is some(scheme) { keep_steps(scheme.without(index)) }
+  if @rehearsal is some(rehearsal) { keep_steps(rehearsal.without(index)) }
 }
 
 fn keep_steps(steps: Steps) {
@@ -323,7 +325,7 @@ fn show_saved() {
 
 // Whatever had been begun was meant for another room, so it's called off.
 fn show(take next: Inquiry) {
-  @scheme = if @is_rehearsing and not next.is_solved() {
+  @rehearsal = if @is_rehearsing and not next.is_solved() {
     Rehearsal(next, @saved_steps)
   } else {
     none

@@ -111,7 +111,7 @@ test "Play it ends the offer, and a double click plays the steps once" {
   expect tab.count(css(".move")) == 0 and tab.is_disabled("Undo")
 }
 
-test "a scheme can be rehearsed and played even if nothing can be saved" {
+test "steps can be tried and played even if nothing can be saved" {
   tab = open_game("/?case=3")
   tab.set_storage_full(true)
   tab.press("e")

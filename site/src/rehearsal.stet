@@ -1,4 +1,4 @@
-// A scheme that's tried out from the real room, without being played.
+// Steps that are tried out from the real room, without being played.
 import json { Json }
 import ./blackout { blackout }
 import ./inquiry { Inquiry, Round }

@@ -43,6 +43,6 @@ pub fn keep_steps(number: CaseNumber, steps: rehearsal.Steps) {
   @slot.change(it => it.keep_steps(number, steps))
 }
 
-pub fn play_out(number: CaseNumber, scheme: Rehearsal) {
-  @slot.change(it => it.play_out(number, scheme))
+pub fn play_out(number: CaseNumber, rehearsal: Rehearsal) {
+  @slot.change(it => it.play_out(number, rehearsal))
 }

@@ -3,25 +3,25 @@ import ./game
 import ./rehearsal { Outcome, Rehearsal }
 import ./words
 
-pub view StepList(scheme: Rehearsal) {
+pub view StepList(rehearsal: Rehearsal) {
   <ol aria-label="Steps">
-    for index, step in scheme.steps key index {
-      outcome = scheme.outcome(index)
+    for index, step in rehearsal.steps key index {
+      outcome = rehearsal.outcome(index)
       <li
         class.blocked={outcome is :blocked(_)}
         class.unreached={outcome is :not_reached}
         class.changing={game.changing == index}
       >
         <span class="step">"{index + 1}. {words.step_text(step)}"</span>
-        <span class="outcome">{outcome_text(outcome, scheme)}</span>
-        <StepButtons scheme={scheme} index={index}/>
+        <span class="outcome">{outcome_text(outcome, rehearsal)}</span>
+        <StepButtons rehearsal={rehearsal} index={index}/>
       </li>
     }
   </ol>
 }
 
-view StepButtons(scheme: Rehearsal, index: Int) {
-  live last = scheme.steps.size - 1
+view StepButtons(rehearsal: Rehearsal, index: Int) {
+  live last = rehearsal.steps.size - 1
 
   // The focus goes with the step, so that the next press moves the same one.
   fn move_to(to: Int) {
@@ -53,7 +53,7 @@ view StepButtons(scheme: Rehearsal, index: Int) {
       class="ghost"
       aria-label="Change step {index + 1}"
       aria-pressed={game.changing == index}
-      disabled={not scheme.can_change(index)}
+      disabled={not rehearsal.can_change(index)}
       on.click={game.change_step(index)}
     >
       "Change"
@@ -69,7 +69,7 @@ view StepButtons(scheme: Rehearsal, index: Int) {
     <button
       class="ghost"
       aria-label="Replay step {index + 1}"
-      disabled={index >= scheme.reach()}
+      disabled={index >= rehearsal.reach()}
       on.click={game.replay_step(index)}
     >
       "Replay"
@@ -77,9 +77,9 @@ view StepButtons(scheme: Rehearsal, index: Int) {
   </div>
 }
 
-fn outcome_text(outcome: Outcome, scheme: Rehearsal) -> Text {
+fn outcome_text(outcome: Outcome, rehearsal: Rehearsal) -> Text {
   match outcome {
-    :runs(round) => words.in_place(scheme.real.mystery.count_placed(round.after))
+    :runs(round) => words.in_place(rehearsal.real.mystery.count_placed(round.after))
     :blocked(prop) => "Blocked by the {prop.name}"
     :not_reached => "Not reached"
   }
