@@ -37,8 +37,8 @@ view Page() {
       <div id="picture" class="picture"><Board/></div>
       <div class="suspects"><Suspects/></div>
       <div class="moves">
-        if game.phase is :replay(number, round, seated) {
-          <Replay number={number} round={round} seated={seated}/>
+        if game.phase is :replay(subject, round, seated) {
+          <Replay subject={subject} round={round} seated={seated}/>
         } else if game.inquiry.thief() is some(thief) {
           <Verdict thief={thief}/>
         } else {

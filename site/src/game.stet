@@ -13,11 +13,14 @@ import ./saved
 import ./scene
 import ./sound
 
+// What a replay is of: a real blackout, or a step of the rehearsal. Both count from 0.
+pub type Subject = blackout(Int) | step(Int)
+
 // One darkness can hold several blackouts, if a rehearsal is played. It's the last that's seen.
 pub type Phase =
   | lit
   | dark(earlier: List<Move>, round: Round, seated: Int)
-  | replay(number: Int, round: Round, seated: Int)
+  | replay(subject: Subject, round: Round, seated: Int)
 
 live number_in_address = progress.parse_number(router.query("case") else "")
 live saved_moves = saved.so_far.moves(@number)
@@ -52,9 +55,6 @@ pub live on_show = match (@rehearsal, @changing) {
   (none, _) => @inquiry
 }
 
-// The real blackouts, and then those of the steps that run.
-live rounds = @rehearsal?.imagined.rounds else @inquiry.rounds
-
 pub live setup = @on_show.room().setup
 live next_move = @plan else Move.sit(@setup.detective)
 pub live is_dark = @phase is :dark(_, _, _)
@@ -63,7 +63,14 @@ live is_stuck = @rehearsal is some(rehearsal) and not rehearsal.can_add() and @c
 pub live can_plan = @phase == :lit and not @on_show.is_solved() and not @is_stuck
 pub live can_go_ahead = @can_plan and @held is none
 pub live can_start_over = not @is_dark and not @is_rehearsing and not @inquiry.rounds.is_empty()
-pub live can_replay = not @is_dark and (@rehearsal?.reach() else @inquiry.rounds.size) > 0
+pub live can_replay = not @is_dark and @latest is not none
+
+// What the Replay button is for: the last step that runs, or else the last real blackout.
+live latest: Subject? = match @rehearsal {
+  some(rehearsal) if rehearsal.reach() > 0 => Subject.step(rehearsal.reach() - 1)
+  none if not @inquiry.rounds.is_empty() => Subject.blackout(@inquiry.rounds.size - 1)
+  else => none
+}
 
 pub live can_get_hint =
   @can_plan or (@phase == :lit and not @on_show.is_solved() and @hint?.move is none)
@@ -224,21 +231,32 @@ action darken(next: Inquiry) {
 }
 
 // The plan is kept, so that a player can check a reason and then go on.
-pub fn start_replay(index: Int) {
-  round = @rounds.get(index) else return
+pub fn start_replay(subject: Subject) {
+  round = round_of(subject) else return
   if @is_dark { return }
   @held = none
-  @phase = :replay(index + 1, round, 0)
+  @phase = :replay(subject, round, 0)
+}
+
+fn round_of(subject: Subject) -> Round? {
+  match subject {
+    :blackout(index) => @inquiry.rounds.get(index)
+    :step(index) => {
+      :runs(round) = try @rehearsal?.outcome(index) else return none
+      round
+    }
+  }
 }
 
 // Going on from the last suspect ends the replay.
-pub fn step_replay(steps: Int) {
-  :replay(which, round, seated) = copy @phase else return
-  if seated + steps > suspect_count {
-    end_replay()
-  } else {
-    @phase = :replay(which, round, max(seated + steps, 0))
-  }
+pub fn replay_next() {
+  :replay(subject, round, seated) = copy @phase else return
+  if seated == suspect_count { end_replay() } else { @phase = :replay(subject, round, seated + 1) }
+}
+
+pub fn replay_back() {
+  :replay(subject, round, seated) = copy @phase else return
+  if seated > 0 { @phase = :replay(subject, round, seated - 1) }
 }
 
 pub fn end_replay() {
@@ -263,10 +281,8 @@ pub fn cancel() {
 }
 
 pub fn replay_latest() {
-  if @can_replay { start_replay(@rounds.size - 1) }
+  if @latest is some(subject) { start_replay(subject) }
 }
-
-pub fn replay_step(index: Int) { start_replay(@inquiry.rounds.size + index) }
 
 pub fn undo() {
   if not @can_undo { return }

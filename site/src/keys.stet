@@ -10,7 +10,8 @@ pub type Order =
   | go_ahead
   | rehearse
   | replay
-  | step(Int)
+  | next
+  | back
   | cancel
   | undo
   | hint
@@ -24,8 +25,8 @@ pub const commands: List<Command<Order>> = [
   Command { id: :undo, label: "Undo", keys: "u" },
   Command { id: :hint, label: "Hint", keys: "h" },
   Command { id: :replay, label: "Replay", keys: "r" },
-  Command { id: :step(1), label: "Next in a replay", keys: "right" },
-  Command { id: :step(-1), label: "Back in a replay", keys: "left" },
+  Command { id: :next, label: "Next in a replay", keys: "right" },
+  Command { id: :back, label: "Back in a replay", keys: "left" },
   Command { id: :cancel, label: "Never mind", keys: "escape" },
 ]
 
@@ -40,14 +41,15 @@ pub fn press(event: KeyEvent) {
   order = @listener.press(event, commands + chair_commands) else return
 
   // A held key acts once, apart from the arrows, which go on through a replay.
-  if event.repeat and order is not :step(_) { return }
+  if event.repeat and order != :next and order != :back { return }
   match order {
     :chair(chair) => game.choose_chair(chair)
     :prop(prop) => game.pick_up(prop)
     :go_ahead => game.go_ahead()
     :rehearse => game.rehearse()
     :replay => game.replay_latest()
-    :step(steps) => game.step_replay(steps)
+    :next => game.replay_next()
+    :back => game.replay_back()
     :cancel => game.cancel()
     :undo => game.undo()
     :hint => game.ask_for_hint()

@@ -1,21 +1,18 @@
 // A blackout played again with the lights on, one suspect at a time.
 import icons { Icon }
-import ./game
+import ./game { Subject }
 import ./inquiry { Round }
 import ./narration
 import ./party { suspect_count }
 import ./words
 
-pub view Replay(number: Int, round: Round, seated: Int) {
-  live step = number - game.inquiry.rounds.size
-
+pub view Replay(subject: Subject, round: Round, seated: Int) {
   <section id="desk" class="desk" aria-label="Replay">
     <p class="caption">
       <span>
-        if @step > 0 {
-          "Step {@step} of the rehearsal"
-        } else {
-          "Blackout {number}, with the lights on"
+        match subject {
+          :blackout(index) => "Blackout {index + 1}, with the lights on"
+          :step(index) => "Step {index + 1} of the rehearsal"
         }
       </span>
       <span>"{seated} of {suspect_count} seated"</span>
@@ -34,11 +31,11 @@ pub view Replay(number: Int, round: Round, seated: Int) {
       }
     </div>
     <div class="buttons">
-      <button disabled={seated == 0} on.click={game.step_replay(-1)}>
+      <button disabled={seated == 0} on.click={game.replay_back()}>
         <Icon name={icons.chevron_left}/>
         "Back"
       </button>
-      <button class="primary" autofocus on.click={game.step_replay(1)}>
+      <button class="primary" autofocus on.click={game.replay_next()}>
         if seated == suspect_count { "Finish" } else { "Next" }
       </button>
       <button on.click={game.end_replay()}>"Close"</button>
@@ -58,7 +55,7 @@ pub view Notebook() {
           aria-label="Replay blackout {index + 1}"
           data-tip="Replay with the lights on"
           disabled={game.is_dark}
-          on.click={game.start_replay(index)}
+          on.click={game.start_replay(:blackout(index))}
         >
           <Icon name={icons.eye}/>
         </button>

@@ -70,7 +70,7 @@ view StepButtons(rehearsal: Rehearsal, index: Int) {
       class="ghost"
       aria-label="Replay step {index + 1}"
       disabled={index >= rehearsal.reach()}
-      on.click={game.replay_step(index)}
+      on.click={game.start_replay(:step(index))}
     >
       "Replay"
     </button>
