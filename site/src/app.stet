@@ -7,7 +7,8 @@ import ./board { Board }
 import ./casebook { Casebook }
 import ./desk { Desk }
 import ./dossier { Brief, Suspects }
-import ./game
+import ./play/game
+import ./play/rehearsing
 import ./help { Help, Reminder }
 import ./keys
 import ./replay { Notebook, Replay }
@@ -23,14 +24,14 @@ view Page() {
 
   // On a small screen, the button that begins either of these may be far below the table.
   task bring_back_the_table {
-    restart on game.phase, game.changing
+    restart on game.phase, rehearsing.changing
 
-    if not game.is_replaying and game.changing is none { return }
+    if not game.is_replaying and rehearsing.changing is none { return }
     Window.scroll_into_view("picture")
     Window.scroll_into_view("desk")
   }
 
-  <div class="dark page" class.rehearsing={game.is_rehearsing} on.keydown={keys.press(event)}>
+  <div class="dark page" class.rehearsing={rehearsing.is_open} on.keydown={keys.press(event)}>
     <Masthead on.casebook={@shows_casebook = true} on.help={@shows_help = true}/>
     <main>
       <div class="brief"><Brief/></div>
@@ -44,7 +45,7 @@ view Page() {
         } else {
           <Desk/>
         }
-        if game.rehearsal is some(rehearsal) { <StepList rehearsal={rehearsal}/> }
+        if rehearsing.rehearsal is some(rehearsal) { <StepList rehearsal={rehearsal}/> }
       </div>
       <div class="notes">
         if game.inquiry.rounds.is_empty() { <Reminder/> } else { <Notebook/> }

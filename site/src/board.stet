@@ -1,7 +1,8 @@
 // The picture, with a real button over each chair and each object.
 import ./art/layout
 import ./dining_room { DiningRoom }
-import ./game
+import ./play/game
+import ./play/rehearsing
 import ./party { Landmark, Prop }
 import ./ring { Chair, all_chairs, chair_count }
 import ./words
@@ -57,12 +58,12 @@ pub view Board() {
       scene={game.shown}
       ticked={game.ticked}
       is_dark={game.is_dark}
-      is_rehearsal={game.is_rehearsing}
+      is_rehearsal={rehearsing.is_open}
       held={game.held}
       is_solved={game.inquiry.is_solved() and not game.is_replaying}
       reason={game.reason}
     />
-    if game.is_rehearsing { <p class="banner">"Rehearsal"</p> }
+    if rehearsing.is_open { <p class="banner">"Rehearsal"</p> }
     for chair in all_chairs { <ChairButton chair={chair}/> }
     for prop in Prop.all { <PropButton prop={prop}/> }
   </div>

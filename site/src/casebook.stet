@@ -1,7 +1,7 @@
 // The list of cases to choose from.
 import widgets/dialog
 import ./cold_cases
-import ./game
+import ./play/game
 import ./progress { CaseNumber }
 import ./saved
 import ./stories { stories }

@@ -1,17 +1,18 @@
 // What to do next, and the buttons to do it with.
 import icons { Icon }
-import ./game
+import ./play/game
+import ./play/rehearsing
 import ./rehearsal { Rehearsal }
 import ./words
 
 pub view Desk() {
   // Once the steps would solve the case, all that's left is to play them.
-  live would_do_it = game.is_rehearsing and game.on_show.is_solved()
+  live would_do_it = rehearsing.is_open and game.on_show.is_solved()
 
   <section
     id="desk"
     class="desk"
-    aria-label={if game.is_rehearsing { "Rehearsal" } else { "Your move" }}
+    aria-label={if rehearsing.is_open { "Rehearsal" } else { "Your move" }}
   >
     <p class="prompt" role="status">{prompt()}</p>
     <div class="choices">
@@ -20,7 +21,7 @@ pub view Desk() {
         disabled={not game.can_go_ahead}
         on.click={game.go_ahead()}
       >
-        if game.is_rehearsing {
+        if rehearsing.is_open {
           <Icon name={icons.footprints}/>
           "Try it"
         } else {
@@ -28,7 +29,7 @@ pub view Desk() {
           "Lights out"
         }
       </button>
-      if game.rehearsal is some(rehearsal) {
+      if rehearsing.rehearsal is some(rehearsal) {
         // Change may scroll this under the pointer, so the second half of a double click is
         // ignored.
         <button
@@ -44,9 +45,9 @@ pub view Desk() {
       <button
         class="door"
         disabled={game.is_dark}
-        on.click={if game.is_rehearsing { game.leave_rehearsal() } else { game.rehearse() }}
+        on.click={if rehearsing.is_open { rehearsing.leave() } else { rehearsing.open() }}
       >
-        if game.is_rehearsing {
+        if rehearsing.is_open {
           <Icon name={icons.log_out}/>
           "Leave"
         } else {
@@ -65,7 +66,7 @@ pub view Desk() {
         <Icon name={icons.undo_2}/>
         "Undo"
       </button>
-      if not game.is_rehearsing {
+      if not rehearsing.is_open {
         <button disabled={not game.can_start_over} on.click={game.start_over()}>
           <Icon name={icons.rotate_ccw}/>
           "Start over"
@@ -86,7 +87,7 @@ fn prompt() -> Text {
   if game.is_dark { return "Chairs scrape in the dark…" }
   if game.held is some(prop) { return "Choose an empty place for the {prop.name}." }
   if game.plan is some(move) { return "Your plan: {words.move_text(move, game.setup)}." }
-  if game.rehearsal is some(rehearsal) { return rehearsal_prompt(rehearsal) }
+  if rehearsing.rehearsal is some(rehearsal) { return rehearsal_prompt(rehearsal) }
   if game.offer is some(erased) {
     return "Started over. Undo brings back {words.blackouts(erased.rounds.size)}."
   }
@@ -97,7 +98,7 @@ fn prompt() -> Text {
 }
 
 fn rehearsal_prompt(rehearsal: Rehearsal) -> Text {
-  if game.changing is some(index) {
+  if rehearsing.changing is some(index) {
     return "Change step {index + 1}: plan a move, or stay put, and try it."
   }
 

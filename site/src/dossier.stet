@@ -2,7 +2,7 @@
 import icons { Icon }
 import ./art/badges { HabitBadge }
 import ./art/portraits { Portrait, color_of }
-import ./game
+import ./play/game
 import ./party { Habit, Suspect }
 import ./words
 

@@ -1,6 +1,7 @@
 // Playing by keyboard.
 import widgets/shortcuts { Command, Listener }
-import ./game
+import ./play/game
+import ./play/rehearsing
 import ./party { Prop }
 import ./ring { Chair, all_chairs }
 
@@ -46,7 +47,7 @@ pub fn press(event: KeyEvent) {
     :chair(chair) => game.choose_chair(chair)
     :prop(prop) => game.pick_up(prop)
     :go_ahead => game.go_ahead()
-    :rehearse => game.rehearse()
+    :rehearse => rehearsing.open()
     :replay => game.replay_latest()
     :next => game.replay_next()
     :back => game.replay_back()

@@ -1,6 +1,6 @@
 // A blackout played again with the lights on, one suspect at a time.
 import icons { Icon }
-import ./game { Subject }
+import ./play/game { Subject }
 import ./inquiry { Round }
 import ./narration
 import ./party { suspect_count }

@@ -1,5 +1,6 @@
 // A rehearsal's steps, each with its outcome and its buttons.
-import ./game
+import ./play/game
+import ./play/rehearsing
 import ./rehearsal { Outcome, Rehearsal }
 import ./words
 
@@ -10,7 +11,7 @@ pub view StepList(rehearsal: Rehearsal) {
       <li
         class.blocked={outcome is :blocked(_)}
         class.unreached={outcome is :not_reached}
-        class.changing={game.changing == index}
+        class.changing={rehearsing.changing == index}
       >
         <span class="step">"{index + 1}. {words.step_text(step)}"</span>
         <span class="outcome">{outcome_text(outcome, rehearsal)}</span>
@@ -25,7 +26,7 @@ view StepButtons(rehearsal: Rehearsal, index: Int) {
 
   // The focus goes with the step, so that the next press moves the same one.
   fn move_to(to: Int) {
-    game.swap_with_next(min(index, to))
+    rehearsing.swap_with_next(min(index, to))
     goes_on_earlier = to == @last or 0 < to < index
     Window.focus(if goes_on_earlier { "earlier-{to}" } else { "later-{to}" })
   }
@@ -52,9 +53,9 @@ view StepButtons(rehearsal: Rehearsal, index: Int) {
     <button
       class="ghost"
       aria-label="Change step {index + 1}"
-      aria-pressed={game.changing == index}
+      aria-pressed={rehearsing.changing == index}
       disabled={not rehearsal.can_change(index)}
-      on.click={game.change_step(index)}
+      on.click={rehearsing.change_step(index)}
     >
       "Change"
     </button>
@@ -62,7 +63,7 @@ view StepButtons(rehearsal: Rehearsal, index: Int) {
     <button
       class="ghost"
       aria-label="Remove step {index + 1}"
-      on.click={if event.click_count < 2 { game.remove_step(index) }}
+      on.click={if event.click_count < 2 { rehearsing.remove_step(index) }}
     >
       "Remove"
     </button>

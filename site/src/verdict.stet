@@ -1,7 +1,7 @@
 // The end of a case: who did it, and how well the player did.
 import icons { Icon }
 import router
-import ./game
+import ./play/game
 import ./mystery { Stars, most_stars }
 import ./party { Suspect }
 import ./progress

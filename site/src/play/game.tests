@@ -1,5 +1,5 @@
 import test_tabs { css, wait }
-import ./helpers { drawn_chair, drawn_place, drawn_seating, move_prop, prompt, open_game }
+import ../helpers { drawn_chair, drawn_place, drawn_seating, move_prop, prompt, open_game }
 
 with test_tabs
 

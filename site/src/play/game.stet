@@ -1,17 +1,18 @@
 // The state of play, and everything that the player can do to it.
 import router
-import ./hints { Hint }
-import ./inquiry { Inquiry, Round }
-import ./mystery { Stars }
-import ./party { Prop, Suspect, suspect_count }
-import ./progress { CaseNumber }
-import ./reasons
-import ./rehearsal { Rehearsal, Steps, step_for }
-import ./ring { Chair }
-import ./room { Move }
-import ./saved
-import ./scene
-import ./sound
+import ../hints { Hint }
+import ../inquiry { Inquiry, Round }
+import ../mystery { Stars }
+import ../party { Prop, Suspect, suspect_count }
+import ../progress { CaseNumber }
+import ../reasons
+import ../rehearsal { Rehearsal, Steps, step_for }
+import ../ring { Chair }
+import ../room { Move }
+import ../saved
+import ../scene
+import ../sound
+import ./rehearsing
 
 // What a replay is of: a real blackout, or a step of the rehearsal. Both count from 0.
 pub type Subject = blackout(Int) | step(Int)
@@ -24,17 +25,10 @@ pub type Phase =
 
 live number_in_address = progress.parse_number(router.query("case") else "")
 live saved_moves = saved.so_far.moves(@number)
-live saved_steps = saved.so_far.steps(@number)
 
 pub var number: CaseNumber = @number_in_address else saved.so_far.latest
 pub var inquiry = saved.so_far.resume(@number)
 pub var phase = Phase.lit
-
-// The rehearsal that's open, if any. `inquiry` stays the real game all through it.
-pub var rehearsal: Rehearsal? = none
-
-// The index of the step that Try it will replace. With none, it adds one.
-pub var changing: Int? = none
 
 // The move that will be made next, or tried. With none, the detective stays put.
 pub var plan: Move? = none
@@ -46,10 +40,8 @@ pub var hint: Hint? = none
 
 var stars_before_dark: Stars = 0
 
-pub live is_rehearsing = @rehearsal is not none
-
 // The game, real or imagined, whose room is on the table.
-pub live on_show = match (@rehearsal, @changing) {
+pub live on_show = match (rehearsing.rehearsal, rehearsing.changing) {
   (some(rehearsal), some(index)) => rehearsal.before(index)
   (some(rehearsal), none) => rehearsal.imagined
   (none, _) => @inquiry
@@ -59,14 +51,13 @@ pub live setup = @on_show.room().setup
 live next_move = @plan else Move.sit(@setup.detective)
 pub live is_dark = @phase is :dark(_, _, _)
 pub live is_replaying = @phase is :replay(_, _, _)
-live is_stuck = @rehearsal is some(rehearsal) and not rehearsal.can_add() and @changing is none
-pub live can_plan = @phase == :lit and not @on_show.is_solved() and not @is_stuck
+pub live can_plan = @phase == :lit and not @on_show.is_solved() and not rehearsing.is_stuck
 pub live can_go_ahead = @can_plan and @held is none
-pub live can_start_over = not @is_dark and not @is_rehearsing and not @inquiry.rounds.is_empty()
+pub live can_start_over = not @is_dark and not rehearsing.is_open and not @inquiry.rounds.is_empty()
 pub live can_replay = not @is_dark and @latest is not none
 
 // What the Replay button is for: the last step that runs, or else the last real blackout.
-live latest: Subject? = match @rehearsal {
+live latest: Subject? = match rehearsing.rehearsal {
   some(rehearsal) if rehearsal.reach() > 0 => Subject.step(rehearsal.reach() - 1)
   none if not @inquiry.rounds.is_empty() => Subject.blackout(@inquiry.rounds.size - 1)
   else => none
@@ -78,7 +69,7 @@ pub live can_get_hint =
 // After starting over, this is the game that Undo brings back.
 pub live offer = saved.so_far.offer(@number, @inquiry.mystery)
 
-pub live can_undo = match @rehearsal {
+pub live can_undo = match rehearsing.rehearsal {
   some(rehearsal) => not rehearsal.steps.is_empty()
   none => @can_start_over or @offer is not none
 }
@@ -103,11 +94,6 @@ tested claim if @phase is :dark(earlier, round, _) {
   @saved_moves == @inquiry.moves() + earlier + [round.move]
 }
 
-// A rehearsal always starts from the real game, and there's none once that's solved.
-tested claim if @rehearsal is some(rehearsal) {
-  rehearsal.real == @inquiry and not @inquiry.is_solved()
-}
-
 // The address says which case is open, so that links and the Back button work. Without a number
 // that makes sense, it's given the number of the case that's showing.
 task follow_address {
@@ -116,8 +102,8 @@ task follow_address {
   wanted = @number_in_address else return router.replace("?case={@number}")
   saved.note_opened(wanted)
   if wanted == @number { return }
+  rehearsing.leave()
   @number = wanted
-  @rehearsal = none
   show_saved()
 }
 
@@ -131,9 +117,9 @@ task follow_saved_moves {
 }
 
 task follow_saved_steps {
-  restart on @saved_steps
+  restart on rehearsing.steps
 
-  if @rehearsal is some(rehearsal) and rehearsal.steps != @saved_steps { show(@inquiry) }
+  rehearsing.back_to_adding()
 }
 
 // A blackout's stars are saved at once, but showing them in the dark would give the verdict away.
@@ -188,12 +174,7 @@ pub fn ask_for_hint() {
 // Makes the move that's planned: as a step in a rehearsal, and otherwise for real.
 pub fn go_ahead() {
   if not @can_go_ahead { return }
-  step = step_for(@plan, @setup)
-  match (@rehearsal, @changing) {
-    (some(rehearsal), some(index)) => keep_steps(rehearsal.with_changed(index, step))
-    (some(rehearsal), none) => keep_steps(rehearsal.with_added(step))
-    (none, _) => lights_out()
-  }
+  if rehearsing.is_open { rehearsing.try_step(step_for(@plan, @setup)) } else { lights_out() }
 }
 
 fn lights_out() {
@@ -205,11 +186,11 @@ fn lights_out() {
 }
 
 pub fn play_rehearsal() {
-  played = copy @rehearsal else return
+  played = copy rehearsing.rehearsal else return
   if not played.can_play() { return }
   @stars_before_dark = saved.so_far.stars(@number)
   saved.play_out(@number, played)
-  leave_rehearsal()
+  rehearsing.leave()
   darken(played.imagined)
 }
 
@@ -242,7 +223,7 @@ fn round_of(subject: Subject) -> Round? {
   match subject {
     :blackout(index) => @inquiry.rounds.get(index)
     :step(index) => {
-      :runs(round) = try @rehearsal?.outcome(index) else return none
+      :runs(round) = try rehearsing.rehearsal?.outcome(index) else return none
       round
     }
   }
@@ -273,10 +254,10 @@ pub fn cancel() {
     let_go()
   } else if @can_plan and @plan is not none {
     @plan = none
-  } else if @changing is not none {
-    show(@inquiry)
+  } else if rehearsing.changing is not none {
+    rehearsing.back_to_adding()
   } else {
-    leave_rehearsal()
+    rehearsing.leave()
   }
 }
 
@@ -286,7 +267,7 @@ pub fn replay_latest() {
 
 pub fn undo() {
   if not @can_undo { return }
-  if @rehearsal is some(rehearsal) { return remove_step(rehearsal.steps.size - 1) }
+  if rehearsing.rehearsal is some(rehearsal) { return rehearsing.remove_step(rehearsal.steps.size - 1) }
   earlier = @offer else @inquiry.undone()
   saved.record(@number, earlier)
   show(earlier)
@@ -298,59 +279,33 @@ pub fn start_over() {
   show(Inquiry(@inquiry.mystery))
 }
 
-// The plan is kept, if it can be tried after the steps that are already there.
-pub fn rehearse() {
-  if @is_rehearsing or not @can_plan { return }
-  @rehearsal = Rehearsal(@inquiry, @saved_steps)
-  @hint = none
-  if not @can_plan { let_go() }
-  if @plan is some(move) and not (@can_plan and @setup.allows(move)) { @plan = none }
-}
-
-pub fn leave_rehearsal() {
-  if not @is_rehearsing { return }
-  @rehearsal = none
-  show(@inquiry)
-}
-
-// Asking again calls the change off.
-pub fn change_step(index: Int) {
-  was_changing = @changing == index
-  show(@inquiry)
-  if not was_changing { @changing = index }
-}
-
-pub fn swap_with_next(index: Int) {
-  if @rehearsal is some(rehearsal) { keep_steps(rehearsal.with_swapped(index)) }
-}
-
-pub fn remove_step(index: Int) {
-  if @rehearsal is some(rehearsal) { keep_steps(rehearsal.without(index)) }
-}
-
-fn keep_steps(steps: Steps) {
-  saved.keep_steps(@number, steps)
-  show(@inquiry)
-}
-
 // This cuts any darkness short. Its blackouts have been saved, so they aren't lost.
 fn show_saved() {
   darken.stop()
   show(saved.so_far.resume(@number))
 }
 
-// Whatever had been begun was meant for another room, so it's called off.
 fn show(take next: Inquiry) {
-  @rehearsal = if @is_rehearsing and not next.is_solved() {
-    Rehearsal(next, @saved_steps)
-  } else {
-    none
-  }
-
   @inquiry = next
   @phase = :lit
-  @changing = none
+  rehearsing.follow_game()
+  call_off()
+}
+
+// Another room is on the table, so whatever had been begun for the last one is dropped.
+internal fn call_off() {
+  if @is_replaying { @phase = :lit }
+  clear_plan()
+}
+
+internal fn clear_plan() {
   @plan = none
   @held = none
   @hint = none
+}
+
+// For a room that the plan wasn't made in. A hint is only true of its own room, so it goes.
+internal fn keep_plan_if_legal() {
+  @hint = none
+  if @plan is some(move) and not @setup.allows(move) { @plan = none }
 }
