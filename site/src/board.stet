@@ -1,6 +1,7 @@
 // The picture, with a real button over each chair and each object.
 import ./art/layout
 import ./dining_room { DiningRoom }
+import ./play/darkness
 import ./play/game
 import ./play/rehearsing
 import ./party { Landmark, Prop }
@@ -57,7 +58,7 @@ pub view Board() {
       mystery={game.inquiry.mystery}
       scene={game.shown}
       ticked={game.ticked}
-      is_dark={game.is_dark}
+      is_dark={darkness.has_fallen}
       is_rehearsal={rehearsing.is_open}
       held={game.held}
       is_solved={game.inquiry.is_solved() and not game.is_replaying}

@@ -1,6 +1,7 @@
 // The list of cases to choose from.
 import widgets/dialog
 import ./cold_cases
+import ./play/darkness
 import ./play/game
 import ./progress { CaseNumber }
 import ./saved
@@ -47,7 +48,7 @@ view Entry(number: CaseNumber, title: Str, par: Int, on.open) {
     >
       <span class="name">"{number}. {title}"</span>
       <span class="par">"par {par}"</span>
-      <StarRow stars={game.stars_shown(number)}/>
+      <StarRow stars={darkness.stars_shown(number)}/>
     </a>
   </li>
 }

@@ -1,5 +1,6 @@
 // What to do next, and the buttons to do it with.
 import icons { Icon }
+import ./play/darkness
 import ./play/game
 import ./play/rehearsing
 import ./rehearsal { Rehearsal }
@@ -35,7 +36,7 @@ pub view Desk() {
         <button
           class={if @would_do_it { "primary" } else { "play" }}
           disabled={not rehearsal.can_play()}
-          on.click={if event.click_count < 2 { game.play_rehearsal() }}
+          on.click={if event.click_count < 2 { rehearsing.play() }}
         >
           <Icon name={icons.lightbulb_off}/>
           "Play it"
@@ -44,7 +45,7 @@ pub view Desk() {
       // It's one button both ways, so it keeps the focus, and a double click can't hit another.
       <button
         class="door"
-        disabled={game.is_dark}
+        disabled={darkness.has_fallen}
         on.click={if rehearsing.is_open { rehearsing.leave() } else { rehearsing.open() }}
       >
         if rehearsing.is_open {
@@ -84,7 +85,7 @@ pub view Desk() {
 }
 
 fn prompt() -> Text {
-  if game.is_dark { return "Chairs scrape in the dark…" }
+  if darkness.has_fallen { return "Chairs scrape in the dark…" }
   if game.held is some(prop) { return "Choose an empty place for the {prop.name}." }
   if game.plan is some(move) { return "Your plan: {words.move_text(move, game.setup)}." }
   if rehearsing.rehearsal is some(rehearsal) { return rehearsal_prompt(rehearsal) }

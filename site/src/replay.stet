@@ -1,5 +1,6 @@
 // A blackout played again with the lights on, one suspect at a time.
 import icons { Icon }
+import ./play/darkness
 import ./play/game { Subject }
 import ./inquiry { Round }
 import ./narration
@@ -54,7 +55,7 @@ pub view Notebook() {
           class="ghost small"
           aria-label="Replay blackout {index + 1}"
           data-tip="Replay with the lights on"
-          disabled={game.is_dark}
+          disabled={darkness.has_fallen}
           on.click={game.start_replay(:blackout(index))}
         >
           <Icon name={icons.eye}/>

@@ -2,7 +2,6 @@
 import router
 import ../hints { Hint }
 import ../inquiry { Inquiry, Round }
-import ../mystery { Stars }
 import ../party { Prop, Suspect, suspect_count }
 import ../progress { CaseNumber }
 import ../reasons
@@ -12,16 +11,13 @@ import ../room { Move }
 import ../saved
 import ../scene
 import ../sound
+import ./darkness
 import ./rehearsing
 
 // What a replay is of: a real blackout, or a step of the rehearsal. Both count from 0.
 pub type Subject = blackout(Int) | step(Int)
 
-// One darkness can hold several blackouts, if a rehearsal is played. It's the last that's seen.
-pub type Phase =
-  | lit
-  | dark(earlier: List<Move>, round: Round, seated: Int)
-  | replay(subject: Subject, round: Round, seated: Int)
+pub type Phase = lit | replay(subject: Subject, round: Round, seated: Int)
 
 live number_in_address = progress.parse_number(router.query("case") else "")
 live saved_moves = saved.so_far.moves(@number)
@@ -38,8 +34,6 @@ pub var held: Prop? = none
 
 pub var hint: Hint? = none
 
-var stars_before_dark: Stars = 0
-
 // The game, real or imagined, whose room is on the table.
 pub live on_show = match (rehearsing.rehearsal, rehearsing.changing) {
   (some(rehearsal), some(index)) => rehearsal.before(index)
@@ -49,12 +43,15 @@ pub live on_show = match (rehearsing.rehearsal, rehearsing.changing) {
 
 pub live setup = @on_show.room().setup
 live next_move = @plan else Move.sit(@setup.detective)
-pub live is_dark = @phase is :dark(_, _, _)
 pub live is_replaying = @phase is :replay(_, _, _)
-pub live can_plan = @phase == :lit and not @on_show.is_solved() and not rehearsing.is_stuck
+live is_waiting = not darkness.has_fallen and not @is_replaying
+pub live can_plan = @is_waiting and not @on_show.is_solved() and not rehearsing.is_stuck
 pub live can_go_ahead = @can_plan and @held is none
-pub live can_start_over = not @is_dark and not rehearsing.is_open and not @inquiry.rounds.is_empty()
-pub live can_replay = not @is_dark and @latest is not none
+
+pub live can_start_over =
+  not darkness.has_fallen and not rehearsing.is_open and not @inquiry.rounds.is_empty()
+
+pub live can_replay = not darkness.has_fallen and @latest is not none
 
 // What the Replay button is for: the last step that runs, or else the last real blackout.
 live latest: Subject? = match rehearsing.rehearsal {
@@ -64,7 +61,7 @@ live latest: Subject? = match rehearsing.rehearsal {
 }
 
 pub live can_get_hint =
-  @can_plan or (@phase == :lit and not @on_show.is_solved() and @hint?.move is none)
+  @can_plan or (@is_waiting and not @on_show.is_solved() and @hint?.move is none)
 
 // After starting over, this is the game that Undo brings back.
 pub live offer = saved.so_far.offer(@number, @inquiry.mystery)
@@ -74,13 +71,14 @@ pub live can_undo = match rehearsing.rehearsal {
   none => @can_start_over or @offer is not none
 }
 
-pub live shown = match @phase {
-  :lit => scene.planning(@on_show.room(), @plan)
-  :dark(_, round, seated) | :replay(_, round, seated) => scene.during(round, seated)
+pub live shown = match (darkness.current, @phase) {
+  (some(dark), _) => scene.during(dark.round, dark.seated)
+  (none, :replay(_, round, seated)) => scene.during(round, seated)
+  (none, :lit) => scene.planning(@on_show.room(), @plan)
 }
 
 // The plates are ticked for this scene. In the dark it stands still, so that no tick comes early.
-pub live ticked = if @is_dark { scene.planning(@inquiry.room(), @plan) } else { @shown }
+pub live ticked = if darkness.has_fallen { scene.planning(@inquiry.room(), @plan) } else { @shown }
 
 // In a replay, this is why the latest suspect to sit down chose that chair.
 pub live reason = if @phase is :replay(_, round, seated) and seated > 0 {
@@ -89,10 +87,8 @@ pub live reason = if @phase is :replay(_, round, seated) and seated > 0 {
   none
 }
 
-// The player may leave at any moment of a blackout, so all through it, it's already saved, once.
-tested claim if @phase is :dark(earlier, round, _) {
-  @saved_moves == @inquiry.moves() + earlier + [round.move]
-}
+// Nothing else goes on in the dark.
+tested claim if darkness.has_fallen { not @is_replaying and not rehearsing.is_open }
 
 // The address says which case is open, so that links and the Back button work. Without a number
 // that makes sense, it's given the number of the case that's showing.
@@ -111,20 +107,13 @@ task follow_address {
 task follow_saved_moves {
   restart on @saved_moves
 
-  var played = @inquiry.moves()
-  if @phase is :dark(earlier, round, _) { played.extend(earlier + [round.move]) }
-  if @saved_moves != played { show_saved() }
+  if @saved_moves != @inquiry.moves() + darkness.moves_under_way() { show_saved() }
 }
 
 task follow_saved_steps {
   restart on rehearsing.steps
 
   rehearsing.back_to_adding()
-}
-
-// A blackout's stars are saved at once, but showing them in the dark would give the verdict away.
-pub fn stars_shown(number: CaseNumber) -> Stars {
-  if @is_dark and number == @number { @stars_before_dark } else { saved.so_far.stars(number) }
 }
 
 // Puts down whatever is held in front of this chair, or else takes the chair.
@@ -179,42 +168,13 @@ pub fn go_ahead() {
 
 fn lights_out() {
   var next = copy @inquiry
-  if not next.play(@next_move) { return }
-  @stars_before_dark = saved.so_far.stars(@number)
-  saved.record(@number, next)
-  darken(next)
-}
-
-pub fn play_rehearsal() {
-  played = copy rehearsing.rehearsal else return
-  if not played.can_play() { return }
-  @stars_before_dark = saved.so_far.stars(@number)
-  saved.play_out(@number, played)
-  rehearsing.leave()
-  darken(played.imagined)
-}
-
-// The blackouts have been saved, but the case on the page only changes when the lights come back,
-// so the ticks and the verdict wait for them.
-action darken(next: Inquiry) {
-  skip if running
-
-  last = next.rounds.size - 1
-  earlier = next.rounds[@inquiry.rounds.size..last].map(round => round.move)
-  for seated in 0..=suspect_count {
-    @phase = :dark(earlier, next.rounds[last], seated)
-    if seated == 0 { sound.lights_out() } else { sound.sit_down(seated - 1) }
-    await sleep(if seated == 0 or seated == suspect_count { 650ms } else { 380ms })
-  }
-
-  if next.is_solved() { sound.reveal_thief() }
-  show(next)
+  if next.play(@next_move) { darkness.fall(next, () => saved.record(@number, next)) }
 }
 
 // The plan is kept, so that a player can check a reason and then go on.
 pub fn start_replay(subject: Subject) {
   round = round_of(subject) else return
-  if @is_dark { return }
+  if darkness.has_fallen { return }
   @held = none
   @phase = :replay(subject, round, 0)
 }
@@ -267,7 +227,10 @@ pub fn replay_latest() {
 
 pub fn undo() {
   if not @can_undo { return }
-  if rehearsing.rehearsal is some(rehearsal) { return rehearsing.remove_step(rehearsal.steps.size - 1) }
+  if rehearsing.rehearsal is some(rehearsal) {
+    return rehearsing.remove_step(rehearsal.steps.size - 1)
+  }
+
   earlier = @offer else @inquiry.undone()
   saved.record(@number, earlier)
   show(earlier)
@@ -279,22 +242,20 @@ pub fn start_over() {
   show(Inquiry(@inquiry.mystery))
 }
 
-// This cuts any darkness short. Its blackouts have been saved, so they aren't lost.
 fn show_saved() {
-  darken.stop()
+  darkness.cut_short()
   show(saved.so_far.resume(@number))
 }
 
-fn show(take next: Inquiry) {
+internal fn show(take next: Inquiry) {
   @inquiry = next
-  @phase = :lit
   rehearsing.follow_game()
   call_off()
 }
 
 // Another room is on the table, so whatever had been begun for the last one is dropped.
 internal fn call_off() {
-  if @is_replaying { @phase = :lit }
+  @phase = :lit
   clear_plan()
 }
 

@@ -1,6 +1,7 @@
-// The rehearsal on the page: opening it, changing its steps, and leaving it.
+// The rehearsal on the page: opening it, changing its steps, and playing it.
 import ../rehearsal { Rehearsal, Step, Steps }
 import ../saved
+import ./darkness
 import ./game
 
 // What Try it will do: add a step, or replace the one at this index.
@@ -32,6 +33,14 @@ pub fn open() {
 
 pub fn leave() {
   if @is_open { switch_to(:closed) }
+}
+
+// Makes real blackouts of the steps that run.
+pub fn play() {
+  played = copy @rehearsal else return
+  if not played.can_play() { return }
+  leave()
+  darkness.fall(played.imagined, () => saved.play_out(game.number, played))
 }
 
 internal fn try_step(step: Step) {
