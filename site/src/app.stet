@@ -9,9 +9,10 @@ import ./desk { Desk }
 import ./dossier { Brief, Suspects }
 import ./play/game
 import ./play/rehearsing
+import ./play/replaying
 import ./help { Help, Reminder }
 import ./keys
-import ./replay { Notebook, Replay }
+import ./replay { Notebook, ReplayDesk }
 import ./sound
 import ./steps { StepList }
 import ./verdict { Verdict }
@@ -24,9 +25,9 @@ view Page() {
 
   // On a small screen, the button that begins either of these may be far below the table.
   task bring_back_the_table {
-    restart on game.phase, rehearsing.changing
+    restart on replaying.current, rehearsing.changing
 
-    if not game.is_replaying and rehearsing.changing is none { return }
+    if not replaying.is_open and rehearsing.changing is none { return }
     Window.scroll_into_view("picture")
     Window.scroll_into_view("desk")
   }
@@ -38,8 +39,8 @@ view Page() {
       <div id="picture" class="picture"><Board/></div>
       <div class="suspects"><Suspects/></div>
       <div class="moves">
-        if game.phase is :replay(subject, round, seated) {
-          <Replay subject={subject} round={round} seated={seated}/>
+        if replaying.current is some(replay) {
+          <ReplayDesk replay={replay}/>
         } else if game.inquiry.thief() is some(thief) {
           <Verdict thief={thief}/>
         } else {

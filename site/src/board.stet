@@ -4,6 +4,7 @@ import ./dining_room { DiningRoom }
 import ./play/darkness
 import ./play/game
 import ./play/rehearsing
+import ./play/replaying
 import ./party { Landmark, Prop }
 import ./ring { Chair, all_chairs, chair_count }
 import ./words
@@ -61,8 +62,8 @@ pub view Board() {
       is_dark={darkness.has_fallen}
       is_rehearsal={rehearsing.is_open}
       held={game.held}
-      is_solved={game.inquiry.is_solved() and not game.is_replaying}
-      reason={game.reason}
+      is_solved={game.inquiry.is_solved() and not replaying.is_open}
+      reason={replaying.reason}
     />
     if rehearsing.is_open { <p class="banner">"Rehearsal"</p> }
     for chair in all_chairs { <ChairButton chair={chair}/> }

@@ -3,6 +3,7 @@ import icons { Icon }
 import ./play/darkness
 import ./play/game
 import ./play/rehearsing
+import ./play/replaying
 import ./rehearsal { Rehearsal }
 import ./words
 
@@ -58,7 +59,7 @@ pub view Desk() {
       </button>
     </div>
     <div class="tools">
-      <button id="replay" disabled={not game.can_replay} on.click={game.replay_latest()}>
+      <button id="replay" disabled={not replaying.can_start} on.click={replaying.start_latest()}>
         <Icon name={icons.eye}/>
         "Replay"
       </button>

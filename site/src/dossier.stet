@@ -3,6 +3,7 @@ import icons { Icon }
 import ./art/badges { HabitBadge }
 import ./art/portraits { Portrait, color_of }
 import ./play/game
+import ./play/replaying
 import ./party { Habit, Suspect }
 import ./words
 
@@ -34,7 +35,7 @@ pub view Suspects() {
 
 view SuspectRow(suspect: Suspect, habit: Habit) {
   // A replay's chairs are followed as they change, but a blackout's stay hidden until it's over.
-  live now = if game.is_replaying {
+  live now = if replaying.is_open {
     game.shown.place_of(suspect)
   } else {
     game.on_show.room().chair_of(suspect)
@@ -44,7 +45,7 @@ view SuspectRow(suspect: Suspect, habit: Habit) {
 
   <li
     class="suspect"
-    aria-current={if game.reason?.suspect == suspect { "step" }}
+    aria-current={if replaying.reason?.suspect == suspect { "step" }}
     style.border-color={color_of(suspect)}
   >
     <svg class="face" viewBox="-48 -66 96 108" aria-hidden="true">

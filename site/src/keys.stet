@@ -2,6 +2,7 @@
 import widgets/shortcuts { Command, Listener }
 import ./play/game
 import ./play/rehearsing
+import ./play/replaying
 import ./party { Prop }
 import ./ring { Chair, all_chairs }
 
@@ -48,9 +49,9 @@ pub fn press(event: KeyEvent) {
     :prop(prop) => game.pick_up(prop)
     :go_ahead => game.go_ahead()
     :rehearse => rehearsing.open()
-    :replay => game.replay_latest()
-    :next => game.replay_next()
-    :back => game.replay_back()
+    :replay => replaying.start_latest()
+    :next => replaying.next()
+    :back => replaying.back()
     :cancel => game.cancel()
     :undo => game.undo()
     :hint => game.ask_for_hint()

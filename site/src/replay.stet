@@ -1,45 +1,49 @@
 // A blackout played again with the lights on, one suspect at a time.
 import icons { Icon }
 import ./play/darkness
-import ./play/game { Subject }
+import ./play/game
+import ./play/replaying { Replay }
 import ./inquiry { Round }
 import ./narration
 import ./party { suspect_count }
 import ./words
 
-pub view Replay(subject: Subject, round: Round, seated: Int) {
+pub view ReplayDesk(replay: Replay) {
+  live round = replay.round
+  live seated = replay.seated
+
   <section id="desk" class="desk" aria-label="Replay">
     <p class="caption">
       <span>
-        match subject {
+        match replay.subject {
           :blackout(index) => "Blackout {index + 1}, with the lights on"
           :step(index) => "Step {index + 1} of the rehearsal"
         }
       </span>
-      <span>"{seated} of {suspect_count} seated"</span>
+      <span>"{@seated} of {suspect_count} seated"</span>
     </p>
     <div class="account" role="status">
-      if game.reason is some(reason) {
+      if replaying.reason is some(reason) {
         old_chair = game.inquiry.mystery.old_chair(reason.suspect)
         <h3>{narration.headline(reason)}</h3>
-        <p>{narration.account(reason, round.after, old_chair)}</p>
+        <p>{narration.account(reason, @round.after, old_chair)}</p>
       } else {
         <h3>"Everyone stands"</h3>
         <p>
-          "Your move was: {words.move_text(round.move, round.before.setup)}. "
+          "Your move was: {words.move_text(@round.move, @round.before.setup)}. "
           "The suspects wait behind their chairs, and any chair but yours is free."
         </p>
       }
     </div>
     <div class="buttons">
-      <button disabled={seated == 0} on.click={game.replay_back()}>
+      <button disabled={@seated == 0} on.click={replaying.back()}>
         <Icon name={icons.chevron_left}/>
         "Back"
       </button>
-      <button class="primary" autofocus on.click={game.replay_next()}>
-        if seated == suspect_count { "Finish" } else { "Next" }
+      <button class="primary" autofocus on.click={replaying.next()}>
+        if @seated == suspect_count { "Finish" } else { "Next" }
       </button>
-      <button on.click={game.end_replay()}>"Close"</button>
+      <button on.click={replaying.close()}>"Close"</button>
     </div>
   </section>
 }
@@ -56,7 +60,7 @@ pub view Notebook() {
           aria-label="Replay blackout {index + 1}"
           data-tip="Replay with the lights on"
           disabled={darkness.has_fallen}
-          on.click={game.start_replay(:blackout(index))}
+          on.click={replaying.start(:blackout(index))}
         >
           <Icon name={icons.eye}/>
         </button>

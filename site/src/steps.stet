@@ -1,6 +1,7 @@
 // A rehearsal's steps, each with its outcome and its buttons.
 import ./play/game
 import ./play/rehearsing
+import ./play/replaying
 import ./rehearsal { Outcome, Rehearsal }
 import ./words
 
@@ -71,7 +72,7 @@ view StepButtons(rehearsal: Rehearsal, index: Int) {
       class="ghost"
       aria-label="Replay step {index + 1}"
       disabled={index >= rehearsal.reach()}
-      on.click={game.start_replay(:step(index))}
+      on.click={replaying.start(:step(index))}
     >
       "Replay"
     </button>

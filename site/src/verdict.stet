@@ -2,6 +2,7 @@
 import icons { Icon }
 import router
 import ./play/game
+import ./play/replaying
 import ./mystery { Stars, most_stars }
 import ./party { Suspect }
 import ./progress
@@ -31,7 +32,7 @@ pub view Verdict(thief: Suspect) {
       <button class="primary" on.click={router.push("?case={progress.number_after(game.number)}")}>
         "Next case"
       </button>
-      <button id="replay" on.click={game.replay_latest()}><Icon name={icons.eye}/> "Replay"</button>
+      <button id="replay" on.click={replaying.start_latest()}><Icon name={icons.eye}/> "Replay"</button>
       <button on.click={game.start_over()}><Icon name={icons.rotate_ccw}/> "Play again"</button>
     </div>
   </section>

@@ -13,18 +13,13 @@ import ../scene
 import ../sound
 import ./darkness
 import ./rehearsing
-
-// What a replay is of: a real blackout, or a step of the rehearsal. Both count from 0.
-pub type Subject = blackout(Int) | step(Int)
-
-pub type Phase = lit | replay(subject: Subject, round: Round, seated: Int)
+import ./replaying
 
 live number_in_address = progress.parse_number(router.query("case") else "")
 live saved_moves = saved.so_far.moves(@number)
 
 pub var number: CaseNumber = @number_in_address else saved.so_far.latest
 pub var inquiry = saved.so_far.resume(@number)
-pub var phase = Phase.lit
 
 // The move that will be made next, or tried. With none, the detective stays put.
 pub var plan: Move? = none
@@ -43,22 +38,13 @@ pub live on_show = match (rehearsing.rehearsal, rehearsing.changing) {
 
 pub live setup = @on_show.room().setup
 live next_move = @plan else Move.sit(@setup.detective)
-pub live is_replaying = @phase is :replay(_, _, _)
-live is_waiting = not darkness.has_fallen and not @is_replaying
+live is_waiting = not darkness.has_fallen and not replaying.is_open
 pub live can_plan = @is_waiting and not @on_show.is_solved() and not rehearsing.is_stuck
 pub live can_go_ahead = @can_plan and @held is none
 
 pub live can_start_over =
   not darkness.has_fallen and not rehearsing.is_open and not @inquiry.rounds.is_empty()
 
-pub live can_replay = not darkness.has_fallen and @latest is not none
-
-// What the Replay button is for: the last step that runs, or else the last real blackout.
-live latest: Subject? = match rehearsing.rehearsal {
-  some(rehearsal) if rehearsal.reach() > 0 => Subject.step(rehearsal.reach() - 1)
-  none if not @inquiry.rounds.is_empty() => Subject.blackout(@inquiry.rounds.size - 1)
-  else => none
-}
 
 pub live can_get_hint =
   @can_plan or (@is_waiting and not @on_show.is_solved() and @hint?.move is none)
@@ -71,24 +57,17 @@ pub live can_undo = match rehearsing.rehearsal {
   none => @can_start_over or @offer is not none
 }
 
-pub live shown = match (darkness.current, @phase) {
+pub live shown = match (darkness.current, replaying.current) {
   (some(dark), _) => scene.during(dark.round, dark.seated)
-  (none, :replay(_, round, seated)) => scene.during(round, seated)
-  (none, :lit) => scene.planning(@on_show.room(), @plan)
+  (none, some(replay)) => scene.during(replay.round, replay.seated)
+  (none, none) => scene.planning(@on_show.room(), @plan)
 }
 
 // The plates are ticked for this scene. In the dark it stands still, so that no tick comes early.
 pub live ticked = if darkness.has_fallen { scene.planning(@inquiry.room(), @plan) } else { @shown }
 
-// In a replay, this is why the latest suspect to sit down chose that chair.
-pub live reason = if @phase is :replay(_, round, seated) and seated > 0 {
-  some(reasons.explain(Suspect.all[seated - 1], @inquiry.mystery.habits, round.before, round.move))
-} else {
-  none
-}
-
 // Nothing else goes on in the dark.
-tested claim if darkness.has_fallen { not @is_replaying and not rehearsing.is_open }
+tested claim if darkness.has_fallen { not replaying.is_open and not rehearsing.is_open }
 
 // The address says which case is open, so that links and the Back button work. Without a number
 // that makes sense, it's given the number of the case that's showing.
@@ -171,45 +150,10 @@ fn lights_out() {
   if next.play(@next_move) { darkness.fall(next, () => saved.record(@number, next)) }
 }
 
-// The plan is kept, so that a player can check a reason and then go on.
-pub fn start_replay(subject: Subject) {
-  round = round_of(subject) else return
-  if darkness.has_fallen { return }
-  @held = none
-  @phase = :replay(subject, round, 0)
-}
-
-fn round_of(subject: Subject) -> Round? {
-  match subject {
-    :blackout(index) => @inquiry.rounds.get(index)
-    :step(index) => {
-      :runs(round) = try rehearsing.rehearsal?.outcome(index) else return none
-      round
-    }
-  }
-}
-
-// Going on from the last suspect ends the replay.
-pub fn replay_next() {
-  :replay(subject, round, seated) = copy @phase else return
-  if seated == suspect_count { end_replay() } else { @phase = :replay(subject, round, seated + 1) }
-}
-
-pub fn replay_back() {
-  :replay(subject, round, seated) = copy @phase else return
-  if seated > 0 { @phase = :replay(subject, round, seated - 1) }
-}
-
-pub fn end_replay() {
-  if not @is_replaying { return }
-  @phase = :lit
-  Window.focus("replay")
-}
-
 // Backs out of the latest thing that was begun.
 pub fn cancel() {
-  if @is_replaying {
-    end_replay()
+  if replaying.is_open {
+    replaying.close()
   } else if @held is not none {
     let_go()
   } else if @can_plan and @plan is not none {
@@ -219,10 +163,6 @@ pub fn cancel() {
   } else {
     rehearsing.leave()
   }
-}
-
-pub fn replay_latest() {
-  if @latest is some(subject) { start_replay(subject) }
 }
 
 pub fn undo() {
@@ -255,7 +195,7 @@ internal fn show(take next: Inquiry) {
 
 // Another room is on the table, so whatever had been begun for the last one is dropped.
 internal fn call_off() {
-  @phase = :lit
+  replaying.clear()
   clear_plan()
 }
 
