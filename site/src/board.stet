@@ -3,6 +3,7 @@ import ./art/layout
 import ./dining_room { DiningRoom }
 import ./play/darkness
 import ./play/game
+import ./play/planning
 import ./play/rehearsing
 import ./play/replaying
 import ./party { Landmark, Prop }
@@ -34,22 +35,22 @@ fn follow_pointer(event: PointerEvent) {
     strayed = (event.client_x - start.x).abs() + (event.client_y - start.y).abs()
     if strayed < drag_threshold { return }
     @has_dragged = true
-    game.pick_up(start.prop)
+    planning.pick_up(start.prop)
   }
 
   at = layout.from_fractions(event.x / event.width, event.y / event.height)
-  if layout.chair_toward(at) is some(chair) { game.carry_to(chair) }
+  if layout.chair_toward(at) is some(chair) { planning.carry_to(chair) }
 }
 
 fn end_press() {
-  if @press is not none and @has_dragged { game.let_go() }
+  if @press is not none and @has_dragged { planning.let_go() }
   @press = none
 }
 
 fn click_prop(prop: Prop, event: PointerEvent) {
   is_from_keyboard = event.click_count == 0
   if @has_dragged and not is_from_keyboard { return }
-  if game.held == prop { game.let_go() } else { game.pick_up(prop) }
+  if planning.held == prop { planning.let_go() } else { planning.pick_up(prop) }
 }
 
 pub view Board() {
@@ -61,7 +62,7 @@ pub view Board() {
       ticked={game.ticked}
       is_dark={darkness.has_fallen}
       is_rehearsal={rehearsing.is_open}
-      held={game.held}
+      held={planning.held}
       is_solved={game.inquiry.is_solved() and not replaying.is_open}
       reason={replaying.reason}
     />
@@ -82,18 +83,18 @@ view Bearings() {
 
 // It covers a chair and its plate. While an object is held, it also covers the place for that.
 view ChairButton(chair: Chair) {
-  live is_full = game.held is some(prop) and not game.has_room_for(prop, chair)
+  live is_full = planning.held is some(prop) and not planning.has_room_for(prop, chair)
 
   <button
     class="plain chair"
-    class.offered={game.held is not none and not @is_full}
+    class.offered={planning.held is not none and not @is_full}
     style.rotate="{layout.degrees(chair)}deg"
-    aria-label={match game.held {
+    aria-label={match planning.held {
       some(prop) => "Put the {prop.name} at chair {chair + 1}"
       none => "Take chair {chair + 1}"
     }}
-    disabled={not game.can_plan or @is_full}
-    on.click={game.choose_chair(chair)}
+    disabled={not planning.can_plan or @is_full}
+    on.click={planning.choose_chair(chair)}
   ></button>
 }
 
@@ -106,8 +107,8 @@ view PropButton(prop: Prop) {
     style.left="{layout.percent(@at.x)}%"
     style.top="{layout.percent(@at.y)}%"
     aria-label="The {prop.name}, at chair {@chair + 1}"
-    aria-pressed={game.held == prop}
-    disabled={not game.can_plan}
+    aria-pressed={planning.held == prop}
+    disabled={not planning.can_plan}
     on.click={click_prop(prop, event)}
     on.pointerdown={begin_press(prop, event)}
     on.pointermove={}

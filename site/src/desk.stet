@@ -2,6 +2,7 @@
 import icons { Icon }
 import ./play/darkness
 import ./play/game
+import ./play/planning
 import ./play/rehearsing
 import ./play/replaying
 import ./rehearsal { Rehearsal }
@@ -20,8 +21,8 @@ pub view Desk() {
     <div class="choices">
       <button
         class.primary={not @would_do_it}
-        disabled={not game.can_go_ahead}
-        on.click={game.go_ahead()}
+        disabled={not planning.can_go_ahead}
+        on.click={planning.go_ahead()}
       >
         if rehearsing.is_open {
           <Icon name={icons.footprints}/>
@@ -74,21 +75,21 @@ pub view Desk() {
           "Start over"
         </button>
       }
-      <button disabled={not game.can_get_hint} on.click={game.ask_for_hint()}>
+      <button disabled={not planning.can_get_hint} on.click={planning.ask_for_hint()}>
         <Icon name={icons.search}/>
-        if game.hint?.move is none { "Hint" } else { "Show me" }
+        if planning.hint?.move is none { "Hint" } else { "Show me" }
       </button>
     </div>
     <div class="advice" aria-live="polite">
-      if game.hint is some(hint) { <p class="hint">{hint.text}</p> }
+      if planning.hint is some(hint) { <p class="hint">{hint.text}</p> }
     </div>
   </section>
 }
 
 fn prompt() -> Text {
   if darkness.has_fallen { return "Chairs scrape in the dark…" }
-  if game.held is some(prop) { return "Choose an empty place for the {prop.name}." }
-  if game.plan is some(move) { return "Your plan: {words.move_text(move, game.setup)}." }
+  if planning.held is some(prop) { return "Choose an empty place for the {prop.name}." }
+  if planning.plan is some(move) { return "Your plan: {words.move_text(move, planning.setup)}." }
   if rehearsing.rehearsal is some(rehearsal) { return rehearsal_prompt(rehearsal) }
   if game.offer is some(erased) {
     return "Started over. Undo brings back {words.blackouts(erased.rounds.size)}."

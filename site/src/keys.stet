@@ -1,6 +1,7 @@
 // Playing by keyboard.
 import widgets/shortcuts { Command, Listener }
 import ./play/game
+import ./play/planning
 import ./play/rehearsing
 import ./play/replaying
 import ./party { Prop }
@@ -45,15 +46,15 @@ pub fn press(event: KeyEvent) {
   // A held key acts once, apart from the arrows, which go on through a replay.
   if event.repeat and order != :next and order != :back { return }
   match order {
-    :chair(chair) => game.choose_chair(chair)
-    :prop(prop) => game.pick_up(prop)
-    :go_ahead => game.go_ahead()
+    :chair(chair) => planning.choose_chair(chair)
+    :prop(prop) => planning.pick_up(prop)
+    :go_ahead => planning.go_ahead()
     :rehearse => rehearsing.open()
     :replay => replaying.start_latest()
     :next => replaying.next()
     :back => replaying.back()
     :cancel => game.cancel()
     :undo => game.undo()
-    :hint => game.ask_for_hint()
+    :hint => planning.ask_for_hint()
   }
 }

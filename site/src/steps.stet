@@ -1,5 +1,4 @@
 // A rehearsal's steps, each with its outcome and its buttons.
-import ./play/game
 import ./play/rehearsing
 import ./play/replaying
 import ./rehearsal { Outcome, Rehearsal }

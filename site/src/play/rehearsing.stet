@@ -3,6 +3,7 @@ import ../rehearsal { Rehearsal, Step, Steps }
 import ../saved
 import ./darkness
 import ./game
+import ./planning
 
 // What Try it will do: add a step, or replace the one at this index.
 type Mode = closed | adding | changing(Int)
@@ -26,9 +27,9 @@ tested claim if @rehearsal is some(rehearsal) {
 
 // The plan is kept, if it can be tried after the steps that are already there.
 pub fn open() {
-  if @is_open or not game.can_plan { return }
+  if @is_open or not planning.can_plan { return }
   @mode = :adding
-  if @is_stuck { game.clear_plan() } else { game.keep_plan_if_legal() }
+  if @is_stuck { planning.clear() } else { planning.keep_if_legal() }
 }
 
 pub fn leave() {

@@ -4,6 +4,7 @@ import ../party { Suspect, suspect_count }
 import ../reasons
 import ./darkness
 import ./game
+import ./planning
 import ./rehearsing
 
 // What a replay is of: a real blackout, or a step of the rehearsal. Both count from 0.
@@ -35,7 +36,7 @@ pub live reason = if @current is some(replay) and replay.seated > 0 {
 pub fn start(subject: Subject) {
   round = round_of(subject) else return
   if darkness.has_fallen { return }
-  game.let_go()
+  planning.let_go()
   @current = Replay { subject, round, seated: 0 }
 }
 
