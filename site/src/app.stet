@@ -7,11 +7,13 @@ import ./board { Board }
 import ./casebook { Casebook }
 import ./desk { Desk }
 import ./dossier { Brief, Suspects }
-import ./play/game
-import ./play/rehearsing
-import ./play/replaying
 import ./help { Help, Reminder }
 import ./keys
+import ./play/game
+// Nothing calls this one, but its tasks only run if it's imported.
+import ./play/other_tabs
+import ./play/rehearsing
+import ./play/replaying
 import ./replay { Notebook, ReplayDesk }
 import ./sound
 import ./steps { StepList }

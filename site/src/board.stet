@@ -1,12 +1,12 @@
 // The picture, with a real button over each chair and each object.
 import ./art/layout
 import ./dining_room { DiningRoom }
+import ./party { Landmark, Prop }
 import ./play/darkness
 import ./play/game
 import ./play/planning
 import ./play/rehearsing
 import ./play/replaying
-import ./party { Landmark, Prop }
 import ./ring { Chair, all_chairs, chair_count }
 import ./words
 

@@ -5,6 +5,7 @@ import ./play/game
 import ./play/planning
 import ./play/rehearsing
 import ./play/replaying
+import ./play/undoing
 import ./rehearsal { Rehearsal }
 import ./words
 
@@ -65,12 +66,12 @@ pub view Desk() {
         "Replay"
       </button>
       // There's no redo, so a double click takes back just one thing.
-      <button disabled={not game.can_undo} on.click={if event.click_count < 2 { game.undo() }}>
+      <button disabled={not undoing.can_undo} on.click={if event.click_count < 2 { undoing.undo() }}>
         <Icon name={icons.undo_2}/>
         "Undo"
       </button>
       if not rehearsing.is_open {
-        <button disabled={not game.can_start_over} on.click={game.start_over()}>
+        <button disabled={not undoing.can_start_over} on.click={undoing.start_over()}>
           <Icon name={icons.rotate_ccw}/>
           "Start over"
         </button>
@@ -91,7 +92,7 @@ fn prompt() -> Text {
   if planning.held is some(prop) { return "Choose an empty place for the {prop.name}." }
   if planning.plan is some(move) { return "Your plan: {words.move_text(move, planning.setup)}." }
   if rehearsing.rehearsal is some(rehearsal) { return rehearsal_prompt(rehearsal) }
-  if game.offer is some(erased) {
+  if undoing.offer is some(erased) {
     return "Started over. Undo brings back {words.blackouts(erased.rounds.size)}."
   }
 

@@ -2,9 +2,9 @@
 import icons { Icon }
 import ./art/badges { HabitBadge }
 import ./art/portraits { Portrait, color_of }
+import ./party { Habit, Suspect }
 import ./play/game
 import ./play/replaying
-import ./party { Habit, Suspect }
 import ./words
 
 pub view Brief() {

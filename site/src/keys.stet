@@ -1,10 +1,10 @@
 // Playing by keyboard.
 import widgets/shortcuts { Command, Listener }
-import ./play/game
+import ./party { Prop }
 import ./play/planning
 import ./play/rehearsing
 import ./play/replaying
-import ./party { Prop }
+import ./play/undoing
 import ./ring { Chair, all_chairs }
 
 pub type Order =
@@ -53,8 +53,8 @@ pub fn press(event: KeyEvent) {
     :replay => replaying.start_latest()
     :next => replaying.next()
     :back => replaying.back()
-    :cancel => game.cancel()
-    :undo => game.undo()
+    :cancel => undoing.cancel()
+    :undo => undoing.undo()
     :hint => planning.ask_for_hint()
   }
 }

@@ -1,11 +1,11 @@
 // A blackout played again with the lights on, one suspect at a time.
 import icons { Icon }
-import ./play/darkness
-import ./play/game
-import ./play/replaying { Replay }
 import ./inquiry { Round }
 import ./narration
 import ./party { suspect_count }
+import ./play/darkness
+import ./play/game
+import ./play/replaying { Replay }
 import ./words
 
 pub view ReplayDesk(replay: Replay) {

@@ -120,6 +120,16 @@ test "tabs share the steps, and a change in one calls off a plan only in a rehea
   expect not is_rehearsing(second) and second.is_visible("It was the Professor!")
 }
 
+test "rehearsing and playing another case in another tab calls nothing off in this rehearsal" {
+  (tab, other) = (open_rehearsal(9, ["2", "s 4"]), open_rehearsal(10, []))
+  for button in ["Change step 2", "Take chair 7", "Hint"] { tab.click(button) }
+  screen = tab.screen()
+  try_moves(other, ["3"])
+  other.click("Play it")
+  wait(4s)
+  expect tab.screen() == screen and prompt(tab) == "Your plan: Take chair 7."
+}
+
 test "steps can be put in another order, and the focus follows the one that's moved" {
   tab = open_rehearsal(9, ["2", "s 4", "c 3", "t 1"])
   expect outcomes(tab) == in_place([1, 2, 3, 4]) and drawn_seating(tab) == [3, 4, 5, 6, 1, 8]

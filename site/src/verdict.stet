@@ -1,10 +1,11 @@
 // The end of a case: who did it, and how well the player did.
 import icons { Icon }
 import router
-import ./play/game
-import ./play/replaying
 import ./mystery { Stars, most_stars }
 import ./party { Suspect }
+import ./play/game
+import ./play/replaying
+import ./play/undoing
 import ./progress
 import ./words
 
@@ -33,7 +34,7 @@ pub view Verdict(thief: Suspect) {
         "Next case"
       </button>
       <button id="replay" on.click={replaying.start_latest()}><Icon name={icons.eye}/> "Replay"</button>
-      <button on.click={game.start_over()}><Icon name={icons.rotate_ccw}/> "Play again"</button>
+      <button on.click={undoing.start_over()}><Icon name={icons.rotate_ccw}/> "Play again"</button>
     </div>
   </section>
 }

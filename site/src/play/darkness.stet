@@ -59,5 +59,5 @@ action seat_everyone(next: Inquiry, stars_before: Stars) {
 
   if next.is_solved() { sound.reveal_thief() }
   @current = none
-  game.show(next)
+  game.change_to(next)
 }

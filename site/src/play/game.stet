@@ -1,4 +1,5 @@
-// The state of play, and everything that the player can do to it.
+// The case that's open, its real blackouts, and the room that's on the table. The other files in
+// this folder each have one thing that the player can do to it, and the vars for that.
 import router
 import ../inquiry { Inquiry }
 import ../progress { CaseNumber }
@@ -10,9 +11,10 @@ import ./rehearsing
 import ./replaying
 
 live number_in_address = progress.parse_number(router.query("case") else "")
-live saved_moves = saved.so_far.moves(@number)
 
 pub var number: CaseNumber = @number_in_address else saved.so_far.latest
+
+// This is always the real game, even in a rehearsal.
 pub var inquiry = saved.so_far.resume(@number)
 
 // The game, real or imagined, whose room is on the table.
@@ -22,17 +24,6 @@ pub live on_show = match (rehearsing.rehearsal, rehearsing.changing) {
   (none, _) => @inquiry
 }
 
-pub live can_start_over =
-  not darkness.has_fallen and not rehearsing.is_open and not @inquiry.rounds.is_empty()
-
-// After starting over, this is the game that Undo brings back.
-pub live offer = saved.so_far.offer(@number, @inquiry.mystery)
-
-pub live can_undo = match rehearsing.rehearsal {
-  some(rehearsal) => not rehearsal.steps.is_empty()
-  none => @can_start_over or @offer is not none
-}
-
 pub live shown = match (darkness.current, replaying.current) {
   (some(dark), _) => scene.during(dark.round, dark.seated)
   (none, some(replay)) => scene.during(replay.round, replay.seated)
@@ -40,7 +31,8 @@ pub live shown = match (darkness.current, replaying.current) {
 }
 
 // The plates are ticked for this scene. In the dark it stands still, so that no tick comes early.
-pub live ticked = if darkness.has_fallen { scene.planning(@inquiry.room(), planning.plan) } else { @shown }
+pub live ticked =
+  if darkness.has_fallen { scene.planning(@inquiry.room(), planning.plan) } else { @shown }
 
 // Nothing else goes on in the dark.
 tested claim if darkness.has_fallen { not replaying.is_open and not rehearsing.is_open }
@@ -55,68 +47,23 @@ task follow_address {
   if wanted == @number { return }
   rehearsing.leave()
   @number = wanted
-  show_saved()
+  resume_saved()
 }
 
-// Another tab may play the same case. This one keeps up, or its next save would erase those moves.
-task follow_saved_moves {
-  restart on @saved_moves
-
-  if @saved_moves != @inquiry.moves() + darkness.moves_under_way() { show_saved() }
-}
-
-task follow_saved_steps {
-  restart on rehearsing.steps
-
-  rehearsing.back_to_adding()
-}
-
-// Backs out of the latest thing that was begun.
-pub fn cancel() {
-  if replaying.is_open {
-    replaying.close()
-  } else if planning.held is not none {
-    planning.let_go()
-  } else if planning.can_plan and planning.plan is not none {
-    planning.drop_move()
-  } else if rehearsing.changing is not none {
-    rehearsing.back_to_adding()
-  } else {
-    rehearsing.leave()
-  }
-}
-
-pub fn undo() {
-  if not @can_undo { return }
-  if rehearsing.rehearsal is some(rehearsal) {
-    return rehearsing.remove_step(rehearsal.steps.size - 1)
-  }
-
-  earlier = @offer else @inquiry.undone()
-  saved.record(@number, earlier)
-  show(earlier)
-}
-
-pub fn start_over() {
-  if not @can_start_over { return }
-  saved.start_over(@number)
-  show(Inquiry(@inquiry.mystery))
-}
-
-fn show_saved() {
+internal fn resume_saved() {
   darkness.cut_short()
-  show(saved.so_far.resume(@number))
+  change_to(saved.so_far.resume(@number))
 }
 
-internal fn show(take next: Inquiry) {
+// The caller has already saved it.
+internal fn change_to(take next: Inquiry) {
   @inquiry = next
   rehearsing.follow_game()
-  call_off()
+  call_off_replay_and_plan()
 }
 
-// Another room is on the table, so whatever had been begun for the last one is dropped.
-internal fn call_off() {
+// For when another room comes onto the table, since these were meant for the last one.
+internal fn call_off_replay_and_plan() {
   replaying.clear()
   planning.clear()
 }
-

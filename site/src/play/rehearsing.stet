@@ -12,10 +12,10 @@ var mode = Mode.closed
 
 pub live is_open = @mode != :closed
 pub live changing: Int? = if @mode is :changing(index) { index } else { none }
-internal live steps = saved.so_far.steps(game.number)
+live saved_steps = saved.so_far.steps(game.number)
 
 // It's worked out again whenever the real game or the saved steps change.
-pub live rehearsal: Rehearsal? = if @is_open { Rehearsal(game.inquiry, @steps) } else { none }
+pub live rehearsal: Rehearsal? = if @is_open { Rehearsal(game.inquiry, @saved_steps) } else { none }
 
 // The steps are full, or one is blocked, or they would already do it.
 internal live is_stuck = @mode == :adding and @rehearsal?.can_add() == false
@@ -83,5 +83,5 @@ fn keep_steps(steps: Steps) {
 // Each mode has another room on the table.
 fn switch_to(mode: Mode) {
   @mode = mode
-  game.call_off()
+  game.call_off_replay_and_plan()
 }
