@@ -1,5 +1,5 @@
 // What to do next, and the buttons to do it with.
-import icons { Icon }
+import icons { Drawing, Icon }
 import ./play/darkness
 import ./play/game
 import ./play/planning
@@ -9,55 +9,84 @@ import ./play/undoing
 import ./rehearsal { Rehearsal }
 import ./words
 
-pub view Desk() {
-  // Once the steps would solve the case, all that's left is to play them.
-  live would_do_it = rehearsing.is_open and game.on_show.is_solved()
+data Label { icon: Drawing, text: Text }
 
-  <section
-    id="desk"
-    class="desk"
-    aria-label={if rehearsing.is_open { "Rehearsal" } else { "Your move" }}
-  >
-    <p class="prompt" role="status">{prompt()}</p>
+// Once the steps would solve the case, all that's left is to play them, so it's the main button.
+type PlayIt = absent | disabled | enabled | main
+
+// All that differs between the real game's desk and a rehearsal's.
+data Face {
+  name: Text,
+  idle_prompt: Text,
+  go_ahead: Label,
+  door: Label,
+  play_it: PlayIt,
+  has_start_over: Bool,
+}
+
+fn real_face() -> Face {
+  Face {
+    name: "Your move",
+    idle_prompt: real_prompt(),
+    go_ahead: Label { icon: icons.lightbulb_off, text: "Lights out" },
+    door: Label { icon: icons.drama, text: "Rehearse" },
+    play_it: :absent,
+    has_start_over: true,
+  }
+}
+
+fn rehearsal_face(rehearsal: Rehearsal) -> Face {
+  Face {
+    name: "Rehearsal",
+    idle_prompt: rehearsal_prompt(rehearsal),
+    go_ahead: Label { icon: icons.footprints, text: "Try it" },
+    door: Label { icon: icons.log_out, text: "Leave" },
+    play_it: if game.on_show.is_solved() {
+      :main
+    } else if rehearsal.can_play() {
+      :enabled
+    } else {
+      :disabled
+    },
+    has_start_over: false,
+  }
+}
+
+// One view draws both faces, so that its buttons keep the focus as a rehearsal opens or closes, and
+// a double click on the door can't hit another.
+pub view Desk() {
+  live face = if rehearsing.rehearsal is some(rehearsal) {
+    rehearsal_face(rehearsal)
+  } else {
+    real_face()
+  }
+
+  <section id="desk" class="desk" aria-label={@face.name}>
+    <p class="prompt" role="status">{busy_prompt() else @face.idle_prompt}</p>
     <div class="choices">
       <button
-        class.primary={not @would_do_it}
+        class.primary={@face.play_it != :main}
         disabled={not planning.can_go_ahead}
         on.click={planning.go_ahead()}
       >
-        if rehearsing.is_open {
-          <Icon name={icons.footprints}/>
-          "Try it"
-        } else {
-          <Icon name={icons.lightbulb_off}/>
-          "Lights out"
-        }
+        <Icon name={@face.go_ahead.icon}/>
+        {@face.go_ahead.text}
       </button>
-      if rehearsing.rehearsal is some(rehearsal) {
+      if @face.play_it != :absent {
         // Change may scroll this under the pointer, so the second half of a double click is
         // ignored.
         <button
-          class={if @would_do_it { "primary" } else { "play" }}
-          disabled={not rehearsal.can_play()}
+          class={if @face.play_it == :main { "primary" } else { "play" }}
+          disabled={@face.play_it == :disabled}
           on.click={if event.click_count < 2 { rehearsing.play() }}
         >
           <Icon name={icons.lightbulb_off}/>
           "Play it"
         </button>
       }
-      // It's one button both ways, so it keeps the focus, and a double click can't hit another.
-      <button
-        class="door"
-        disabled={darkness.has_fallen}
-        on.click={if rehearsing.is_open { rehearsing.leave() } else { rehearsing.open() }}
-      >
-        if rehearsing.is_open {
-          <Icon name={icons.log_out}/>
-          "Leave"
-        } else {
-          <Icon name={icons.drama}/>
-          "Rehearse"
-        }
+      <button class="door" disabled={darkness.has_fallen} on.click={rehearsing.open_or_leave()}>
+        <Icon name={@face.door.icon}/>
+        {@face.door.text}
       </button>
     </div>
     <div class="tools">
@@ -66,11 +95,14 @@ pub view Desk() {
         "Replay"
       </button>
       // There's no redo, so a double click takes back just one thing.
-      <button disabled={not undoing.can_undo} on.click={if event.click_count < 2 { undoing.undo() }}>
+      <button
+        disabled={not undoing.can_undo}
+        on.click={if event.click_count < 2 { undoing.undo() }}
+      >
         <Icon name={icons.undo_2}/>
         "Undo"
       </button>
-      if not rehearsing.is_open {
+      if @face.has_start_over {
         <button disabled={not undoing.can_start_over} on.click={undoing.start_over()}>
           <Icon name={icons.rotate_ccw}/>
           "Start over"
@@ -87,11 +119,15 @@ pub view Desk() {
   </section>
 }
 
-fn prompt() -> Text {
+// In either desk, whatever is under way comes before the idle prompt.
+fn busy_prompt() -> Text? {
   if darkness.has_fallen { return "Chairs scrape in the dark…" }
   if planning.held is some(prop) { return "Choose an empty place for the {prop.name}." }
   if planning.plan is some(move) { return "Your plan: {words.move_text(move, planning.setup)}." }
-  if rehearsing.rehearsal is some(rehearsal) { return rehearsal_prompt(rehearsal) }
+  none
+}
+
+fn real_prompt() -> Text {
   if undoing.offer is some(erased) {
     return "Started over. Undo brings back {words.blackouts(erased.rounds.size)}."
   }

@@ -32,8 +32,12 @@ pub fn open() {
   if @is_stuck { planning.clear() } else { planning.keep_if_legal() }
 }
 
-pub fn leave() {
+internal fn leave() {
   if @is_open { switch_to(:closed) }
+}
+
+pub fn open_or_leave() {
+  if @is_open { leave() } else { open() }
 }
 
 // Makes real blackouts of the steps that run.
