@@ -98,6 +98,8 @@ view ChairButton(chair: Chair) {
   ></button>
 }
 
+// The board's handler does the dragging. But Stet only has a button keep the pointer if it has both
+// on.pointerdown and on.pointermove, and without that, this one would miss the end of the drag.
 view PropButton(prop: Prop) {
   live chair = game.shown.setup.place_of(prop)
   live at = layout.point(@chair, layout.prop_radius)

@@ -6,6 +6,7 @@ import ./play/planning
 import ./play/rehearsing
 import ./play/replaying
 import ./play/undoing
+import ./presses { is_repeat_click }
 import ./rehearsal { Rehearsal }
 import ./words
 
@@ -73,12 +74,11 @@ pub view Desk() {
         {@face.go_ahead.text}
       </button>
       if @face.play_it != :absent {
-        // Change may scroll this under the pointer, so the second half of a double click is
-        // ignored.
+        // A double click on Change may scroll this under the pointer, between its halves.
         <button
           class={if @face.play_it == :main { "primary" } else { "play" }}
           disabled={@face.play_it == :disabled}
-          on.click={if event.click_count < 2 { rehearsing.play() }}
+          on.click={if not is_repeat_click(event) { rehearsing.play() }}
         >
           <Icon name={icons.lightbulb_off}/>
           "Play it"
@@ -97,7 +97,7 @@ pub view Desk() {
       // There's no redo, so a double click takes back just one thing.
       <button
         disabled={not undoing.can_undo}
-        on.click={if event.click_count < 2 { undoing.undo() }}
+        on.click={if not is_repeat_click(event) { undoing.undo() }}
       >
         <Icon name={icons.undo_2}/>
         "Undo"

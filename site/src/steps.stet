@@ -1,6 +1,7 @@
 // A rehearsal's steps, each with its outcome and its buttons.
 import ./play/rehearsing
 import ./play/replaying
+import ./presses { is_repeat_click }
 import ./rehearsal { Outcome, Rehearsal }
 import ./words
 
@@ -63,7 +64,7 @@ view StepButtons(rehearsal: Rehearsal, index: Int) {
     <button
       class="ghost"
       aria-label="Remove step {index + 1}"
-      on.click={if event.click_count < 2 { rehearsing.remove_step(index) }}
+      on.click={if not is_repeat_click(event) { rehearsing.remove_step(index) }}
     >
       "Remove"
     </button>
