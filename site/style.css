@@ -55,6 +55,11 @@ html, body { background: #101b1a; }
 }
 .desk p { margin: 0; line-height: 1.35; }
 
+/*
+ * This is the query for a phone, upright or sideways. CSS can't name a query, so app.css,
+ * dossier.css and replay.css repeat it. The table only fits beside the desk if all four shrink
+ * their parts together, so they must agree, and phones.tests checks that they do.
+ */
 @media (max-width: 480px), (orientation: landscape) and (max-height: 520px) {
   .desk { gap: 6px; padding: 8px 12px 10px; }
 }

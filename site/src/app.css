@@ -27,7 +27,12 @@ main {
 .notes { grid-area: notes; }
 .moves { grid-area: moves; }
 
-/* Beside the picture these are far narrower than the screen, so they go by their own width. */
+/*
+ * Beside the picture these are far narrower than the screen, so they go by their own width. That's
+ * about 440px on a desktop, 355px on a 390px phone, 285px on a 320px one, and 235px on that one
+ * held sideways. Each @container rule starts somewhat above the width at which its row would wrap,
+ * to leave room for a wider font.
+ */
 .moves, .suspects { container-type: inline-size; }
 
 @media (max-width: 1150px) {
@@ -42,13 +47,17 @@ main {
   .picture { position: static; }
 }
 
-/* On a phone, the whole table has to share the screen with the desk, or with a replay. */
+/*
+ * On a phone, the whole table has to share the screen with the desk, or with a replay. This must
+ * match the query in style.css.
+ */
 @media (max-width: 480px), (orientation: landscape) and (max-height: 520px) {
   header { flex-wrap: wrap; min-height: 46px; }
   h1 { font-size: 1.05rem; }
   main { gap: 8px; }
 }
 
+/* A phone held sideways. This must match the second half of that query. */
 @media (orientation: landscape) and (max-height: 520px) {
   .page {
     --picture-size: min(100dvh - 16px, 50vw);

@@ -20,11 +20,16 @@
 .advice:not(:has(p)) { position: absolute; }
 .hint { color: var(--gold); font-style: italic; }
 
+/*
+ * The four tools stop fitting in a row at about 360px, so their icons go above their words. Many
+ * prompts take two lines here, so all get room for two, and the buttons stay still.
+ */
 @container (max-width: 400px) {
   .prompt { min-height: 2.7em; }
   .tools button { flex-direction: column; gap: 1px; padding: 5px 4px; }
 }
 
+/* A rehearsal's three choices stop fitting in a row at about 300px, and the tools at 265px. */
 @container (max-width: 320px) {
   .choices :global(svg) { display: none; }
   .choices .door { flex-basis: 5rem; }

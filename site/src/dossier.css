@@ -43,11 +43,12 @@ ol { display: grid; gap: 3px; padding: 0; list-style: none; }
 }
 .right { color: var(--green); }
 
-/* The badge only repeats the words, which need its room. */
+/* At about 270px a habit would run to four lines. The badge only repeats it, so that goes. */
 @container (max-width: 290px) {
   .focus { display: none; }
 }
 
+/* A phone. This must match the query in style.css. */
 @media (max-width: 480px), (orientation: landscape) and (max-height: 520px) {
   h2 { font-size: 1.15rem; line-height: 1.25; }
   .tally, .brief > p { font-size: 0.9rem; line-height: 1.25; }

@@ -67,3 +67,21 @@ test "nor is the help or the casebook, with a long title and the highest number"
   tab.click(each("How to play", "Casebook"))
   expect_whole_on_every_phone(tab)
 }
+
+const style_css: [u8] = embed "../style.css"
+const app_css: [u8] = embed "app.css"
+const dossier_css: [u8] = embed "dossier.css"
+const replay_css: [u8] = embed "replay.css"
+
+fn phone_queries(sheet: [u8]) -> List<Text> {
+  text = sheet.utf8_lossy()
+  queries = text.lines().filter(line => line.starts_with("@media") and line.contains("landscape"))
+  queries.map(line => Text(line))
+}
+
+test "the style sheets agree on what a phone is" {
+  sideways = "(orientation: landscape) and (max-height: 520px)"
+  phone = "@media (max-width: 480px), {sideways} \{"
+  for sheet in [style_css, dossier_css, replay_css] { expect phone_queries(sheet) == [phone] }
+  expect phone_queries(app_css) == [phone, "@media {sideways} \{"]
+}

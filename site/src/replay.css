@@ -14,6 +14,7 @@ li + li { border-top: 1px solid var(--border); }
 .move { flex: 1; }
 .placed { color: var(--faded); white-space: nowrap; }
 
+/* A phone. This must match the query in style.css. */
 @media (max-width: 480px), (orientation: landscape) and (max-height: 520px) {
   .account { font-size: 0.92rem; }
   h3 { font-size: 1.05rem; line-height: 1.3; }

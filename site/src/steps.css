@@ -25,6 +25,7 @@ li {
 .actions { display: flex; flex-wrap: wrap; flex-basis: 100%; margin-inline: -4px; }
 .actions button { flex: 1; min-height: 26px; padding: 0 4px; font-size: 0.85rem; }
 
+/* A step's five buttons stop fitting in a row at about 250px. */
 @container (max-width: 290px) {
   .actions button { padding-inline: 2px; font-size: 0.8rem; }
 }

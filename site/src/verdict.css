@@ -18,6 +18,7 @@ blockquote {
   .earned { color: CanvasText; }
 }
 
+/* The three buttons stop fitting in a row at about 350px, so Next case gets a row to itself. */
 @container (max-width: 400px) {
   .buttons button { flex: 1; }
   .buttons .primary { flex-basis: 100%; }
