@@ -1,5 +1,6 @@
 import test_tabs { BrowserTab, css }
-import ./helpers { drawn_chair, drawn_place, drawn_seating, suspects, open_game, lights_out }
+import ./helpers/playing { lights_out, open_game }
+import ./helpers/reading { drawn_chair, drawn_place, drawn_seating, suspects }
 
 with test_tabs
 

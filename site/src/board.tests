@@ -1,5 +1,5 @@
 import test_tabs { BrowserTab, css, open_blank_tab, open_tab }
-import ./helpers { drawn_place, prompt }
+import ./helpers/reading { drawn_place, prompt }
 
 with test_tabs
 

@@ -1,7 +1,6 @@
 import test_tabs { css, open_blank_tab, wait }
-import ./helpers {
-  drawn_seating, heading, lights_out, move_prop, open_case, open_game, stars_in_casebook,
-}
+import ./helpers/playing { lights_out, move_prop, open_case, open_game }
+import ./helpers/reading { drawn_seating, heading, stars_in_casebook }
 
 with test_tabs
 

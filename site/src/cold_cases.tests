@@ -1,5 +1,6 @@
 import test_tabs { css }
-import ./helpers { drawn_chair, drawn_place, open_game }
+import ./helpers/playing { open_game }
+import ./helpers/reading { drawn_chair, drawn_place }
 import ./pins
 
 test "a cold case can be solved in its par, and in no fewer blackouts" {

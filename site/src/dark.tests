@@ -1,9 +1,7 @@
 // A blackout counts from the moment that the lights go out.
 import test_tabs { BrowserTab, css, wait }
-import ./helpers {
-  drawn_seating, heading, open_case, open_game, open_rehearsal, prompt, stars_in_casebook,
-  take_chair,
-}
+import ./helpers/playing { open_case, open_game, open_rehearsal, take_chair }
+import ./helpers/reading { drawn_seating, heading, prompt, stars_in_casebook }
 
 with test_tabs
 

@@ -1,5 +1,6 @@
 import test_tabs { css }
-import ./helpers { is_rehearsing, open_game, take_chair, try_moves }
+import ./helpers/playing { open_game, take_chair, try_moves }
+import ./helpers/reading { is_rehearsing }
 
 with test_tabs
 

@@ -1,5 +1,5 @@
 import test_tabs { css, wait }
-import ./helpers { lights_out, open_game }
+import ./helpers/playing { lights_out, open_game }
 
 with test_tabs
 

@@ -1,8 +1,6 @@
 import test_tabs { css }
-import ./helpers {
-  drawn_place, lights_out, listed_steps, move_prop, prompt, open_game, open_rehearsal, take_chair,
-  try_moves,
-}
+import ./helpers/playing { lights_out, move_prop, open_game, open_rehearsal, take_chair, try_moves }
+import ./helpers/reading { drawn_place, listed_steps, prompt }
 import ./stories { stories }
 
 test "following the hints solves each case in par" {

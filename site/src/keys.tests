@@ -1,5 +1,6 @@
 import test_tabs { css, role, wait }
-import ./helpers { prompt, open_game }
+import ./helpers/playing { open_game }
+import ./helpers/reading { prompt }
 
 with test_tabs
 

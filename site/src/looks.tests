@@ -1,6 +1,6 @@
 // What has to be readable is measured where Chromium really draws it.
 import test_tabs { BrowserTab, css, wait }
-import ./helpers { lights_out, move_prop, open_game, open_rehearsal }
+import ./helpers/playing { lights_out, move_prop, open_game, open_rehearsal }
 import ./stories { stories }
 
 with test_tabs

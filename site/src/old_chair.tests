@@ -1,6 +1,6 @@
 // Each reason in a replay ends with a sentence about the chair that the suspect had on the night.
 import test_tabs { BrowserTab, css }
-import ./helpers { lights_out, move_prop, open_game, open_rehearsal, take_chair }
+import ./helpers/playing { lights_out, move_prop, open_game, open_rehearsal, take_chair }
 
 with test_tabs
 

@@ -1,6 +1,7 @@
 // On a phone held either way, nothing is cut off at the side or spills out of its box.
 import test_tabs { BrowserTab, css }
-import ./helpers { Stage, go_to, lights_out, move_prop, open_game, take_chair }
+import ./helpers/case_3 { Stage, put_case_3_at }
+import ./helpers/playing { lights_out, move_prop, open_game, take_chair }
 
 with test_tabs
 
@@ -55,7 +56,7 @@ test "at every stage, nothing is cut off on a phone of any size, held either way
   set_time_limit(120s)
   tab = open_game("/?case=3")
   tab.set_reduced_motion(true)
-  go_to(tab, each(Stage.all))
+  put_case_3_at(tab, each(Stage.all))
   expect_whole_on_every_phone(tab)
 }
 

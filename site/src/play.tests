@@ -1,6 +1,7 @@
 // Plays generated sessions on the page and on a plain model, and compares them after each step.
 import test_tabs { BrowserTab, css, wait }
-import ./helpers { drawn_chair, drawn_place, drawn_seating, open_case, open_game, prompt }
+import ./helpers/playing { open_case, open_game }
+import ./helpers/reading { drawn_chair, drawn_place, drawn_seating, prompt }
 import ./model { Dinner }
 import ./party { Prop }
 import ./ring { Chair }

@@ -1,9 +1,7 @@
 // Play it makes real blackouts of a rehearsal's steps.
 import test_tabs { css, wait }
-import ./helpers {
-  drawn_seating, in_place, is_rehearsing, listed_steps, open_game, open_rehearsal, outcomes, prompt,
-  stars_in_casebook, take_chair, try_moves,
-}
+import ./helpers/playing { open_game, open_rehearsal, take_chair, try_moves }
+import ./helpers/reading { drawn_seating, in_place, is_rehearsing, listed_steps, outcomes, prompt, stars_in_casebook }
 
 with test_tabs
 

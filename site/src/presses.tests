@@ -1,10 +1,9 @@
 // One press acts once, even if the key is held or the click is double.
 import json
 import test_tabs { BrowserTab, css, wait }
-import ./helpers {
-  Stage, go_to, in_place, lights_out, listed_steps, move_prop, notebook, open_game, open_rehearsal,
-  outcomes, take_chair,
-}
+import ./helpers/case_3 { Stage, put_case_3_at }
+import ./helpers/playing { lights_out, move_prop, open_game, open_rehearsal, take_chair }
+import ./helpers/reading { in_place, listed_steps, notebook, outcomes }
 import ./keys
 import ./progress { Progress }
 
@@ -58,10 +57,10 @@ test "at every stage, holding any key but an arrow does just what pressing it do
   tab = open_game("/?case=3")
   for key in keys.commands.map(command => Text(command.keys)) + ["3"] {
     if key == "left" or key == "right" { continue }
-    go_to(tab, stage)
+    put_case_3_at(tab, stage)
     tab.press(key)
     pressed = tab.screen()
-    go_to(tab, stage)
+    put_case_3_at(tab, stage)
     hold(tab, key)
     expect tab.screen() == pressed
   }
@@ -69,7 +68,7 @@ test "at every stage, holding any key but an arrow does just what pressing it do
 
 test "a held arrow goes on through a replay" {
   tab = open_game("/?case=3")
-  go_to(tab, :replaying)
+  put_case_3_at(tab, :replaying)
   tab.key_down("right")
   for _ in 0..3 { tab.key_repeat("right") }
   tab.key_up("right")
@@ -86,7 +85,7 @@ fn count_kept(tab: BrowserTab) -> (Int, Int) {
 
 // These are whichever buttons are there, so the tests cover any that's added later.
 fn buttons_at(tab: BrowserTab, stage: Stage) -> List<Text> {
-  go_to(tab, stage)
+  put_case_3_at(tab, stage)
   [".desk button", ".moves li:first-child button"].flat_map(
     place => tab.texts(css("{place}:enabled")).map(label => css(place, text: label))
   )
@@ -97,10 +96,10 @@ test "at every stage, holding Enter on any button does just what pressing it doe
   stage = each(Stage.all)
   tab = open_game("/?case=3")
   for button in buttons_at(tab, stage) {
-    go_to(tab, stage)
+    put_case_3_at(tab, stage)
     tab.press_in(button, "enter")
     pressed = tab.screen()
-    go_to(tab, stage)
+    put_case_3_at(tab, stage)
     tab.focus(button)
     hold(tab, "enter")
     expect tab.screen() == pressed
@@ -113,10 +112,10 @@ test "at every stage, a double click on any button takes back no more than a cli
   tab = open_game("/?case=3")
   tab.set_reduced_motion(true)
   for button in buttons_at(tab, stage) {
-    go_to(tab, stage)
+    put_case_3_at(tab, stage)
     tab.click(button)
     (blackouts, steps) = count_kept(tab)
-    go_to(tab, stage)
+    put_case_3_at(tab, stage)
     tab.double_click(button)
     expect count_kept(tab).0 >= blackouts and count_kept(tab).1 >= steps
   }

@@ -1,8 +1,6 @@
 import test_tabs { BrowserTab, css }
-import ./helpers {
-  drawn_chair, drawn_place, drawn_seating, lights_out, move_prop, prompt, open_game, open_rehearsal,
-  is_rehearsing, listed_steps, notebook, take_chair, try_moves,
-}
+import ./helpers/playing { lights_out, move_prop, open_game, open_rehearsal, take_chair, try_moves }
+import ./helpers/reading { drawn_chair, drawn_place, drawn_seating, is_rehearsing, listed_steps, notebook, prompt }
 
 with test_tabs
 

@@ -1,6 +1,7 @@
 // What the page keeps of a damaged save, and what it says.
 import test_tabs { BrowserTab, css, open_blank_tab, wait }
-import ./helpers { heading, lights_out, move_prop, notebook, open_game, prompt, stars_in_casebook }
+import ./helpers/playing { lights_out, move_prop, open_game }
+import ./helpers/reading { heading, notebook, prompt, stars_in_casebook }
 import ./progress { CaseFile, CaseNumber }
 
 const notice = "Some saved progress couldn’t be read."

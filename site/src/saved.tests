@@ -1,7 +1,8 @@
 // Every tab shares what's saved, so these play in two at once.
 import json
 import test_tabs { BrowserTab, css, wait }
-import ./helpers { open_case, open_game, prompt, take_chair }
+import ./helpers/playing { open_case, open_game, take_chair }
+import ./helpers/reading { prompt }
 import ./ring { Chair }
 import ./room { Move }
 import ./stories { stories }

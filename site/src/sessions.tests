@@ -1,12 +1,13 @@
 // Rehearses and plays in two tabs at once, and compares both with a plain model after each action.
 import json
 import test_tabs { BrowserTab, css, wait }
-import ./helpers { is_rehearsing, listed_steps, open_game, outcomes, prompt }
+import ./helpers/playing { open_game }
+import ./helpers/reading { is_rehearsing, listed_steps, outcomes, prompt }
 import ./model { Dinner }
 import ./progress { Progress }
+import ./ring { Chair }
 import ./room { Move }
 import ./stories { stories }
-import ./ring { Chair }
 
 with test_tabs
 

@@ -1,5 +1,5 @@
 import test_tabs { css, open_tab }
-import ./helpers
+import ./helpers/playing
 
 with test_tabs
 
@@ -9,13 +9,13 @@ test "turning the sound off is remembered, and the game plays on in silence" {
   tab.click("Sound")
   tab.reload()
   expect tab.attribute("Sound", "aria-pressed") == "false"
-  helpers.lights_out(tab)
+  playing.lights_out(tab)
   expect tab.texts(css(".tally")) == ["1 blackout · par 1"]
 }
 
 test "a case can be played to its last chord with the sound on" {
   tab = open_tab("/")
   tab.click("Take chair 1")
-  helpers.lights_out(tab)
+  playing.lights_out(tab)
   expect tab.is_visible("It was the Nephew!")
 }

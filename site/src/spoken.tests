@@ -1,6 +1,8 @@
 // A screen reader finds in words all that the picture shows of the puzzle.
 import test_tabs { BrowserTab, css }
-import ./helpers { Stage, drawn_chair, drawn_place, go_to, open_game, take_chair, try_moves }
+import ./helpers/case_3 { Stage, put_case_3_at }
+import ./helpers/playing { open_game, take_chair, try_moves }
+import ./helpers/reading { drawn_chair, drawn_place }
 import ./party { Focus, Landmark, Prop, Suspect }
 import ./ring { all_chairs }
 
@@ -55,7 +57,7 @@ fn is_told_as_drawn(tab: BrowserTab, focus: Focus) -> Bool {
 test "at every stage, whatever a habit can be about is said to be where it's drawn" {
   set_time_limit(120s)
   tab = open_game("/?case=3")
-  go_to(tab, each(Stage.all))
+  put_case_3_at(tab, each(Stage.all))
   focuses = Suspect.all.map(suspect => Focus.suspect(suspect))
     + Prop.all.map(prop => Focus.prop(prop))
     + Landmark.all.map(landmark => Focus.landmark(landmark))

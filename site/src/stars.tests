@@ -1,7 +1,7 @@
 // A score can be read in black and white. The shapes are text, so no mode of a browser changes
 // them.
 import test_tabs { css }
-import ./helpers { lights_out, open_game, take_chair }
+import ./helpers/playing { lights_out, open_game, take_chair }
 
 with test_tabs
 

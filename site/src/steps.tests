@@ -1,9 +1,7 @@
 // Trying steps in a rehearsal, and keeping them.
 import test_tabs { css, wait }
-import ./helpers {
-  drawn_seating, in_place, is_rehearsing, lights_out, listed_steps, move_prop, open_case, open_game,
-  open_rehearsal, outcomes, prompt, stars_in_casebook, take_chair, try_moves,
-}
+import ./helpers/playing { lights_out, move_prop, open_case, open_game, open_rehearsal, take_chair, try_moves }
+import ./helpers/reading { drawn_seating, in_place, is_rehearsing, listed_steps, outcomes, prompt, stars_in_casebook }
 
 with test_tabs
 

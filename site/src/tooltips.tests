@@ -1,6 +1,7 @@
 // A tooltip never keeps a click from what's under it.
 import test_tabs { css, role, wait }
-import ./helpers { go_to, open_game, take_chair }
+import ./helpers/case_3 { put_case_3_at }
+import ./helpers/playing { open_game, take_chair }
 
 with test_tabs
 
@@ -28,7 +29,7 @@ test "the pointer goes through every tooltip, to the page under it" {
   (width, height) = each((1366, 900), (844, 390), (390, 700))
   tab = open_game("/?case=3")
   tab.resize(width, height)
-  go_to(tab, :playing)
+  put_case_3_at(tab, :playing)
   owners = ["Sound", "Replay blackout 1", "Replay blackout 2", "Replay blackout 3"]
   expect tab.count(css("[data-tip]")) == owners.size
   for owner in owners {

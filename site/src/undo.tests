@@ -1,6 +1,7 @@
 // Undo brings back the blackouts that Start over or Play again erased.
 import test_tabs { css, wait }
-import ./helpers { drawn_seating, lights_out, move_prop, open_case, open_game, prompt, take_chair }
+import ./helpers/playing { lights_out, move_prop, open_case, open_game, take_chair }
+import ./helpers/reading { drawn_seating, prompt }
 
 with test_tabs
 

@@ -33,7 +33,9 @@ pub view Verdict(thief: Suspect) {
       <button class="primary" on.click={router.push("?case={progress.number_after(game.number)}")}>
         "Next case"
       </button>
-      <button id="replay" on.click={replaying.start_latest()}><Icon name={icons.eye}/> "Replay"</button>
+      <button id="replay" on.click={replaying.start_latest()}>
+        <Icon name={icons.eye}/> "Replay"
+      </button>
       <button on.click={undoing.start_over()}><Icon name={icons.rotate_ccw}/> "Play again"</button>
     </div>
   </section>

@@ -1,5 +1,6 @@
 import test_tabs { css }
-import ./helpers { drawn_chair, drawn_seating, lights_out, open_game }
+import ./helpers/playing { lights_out, open_game }
+import ./helpers/reading { drawn_chair, drawn_seating }
 
 with test_tabs
 

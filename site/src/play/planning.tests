@@ -1,5 +1,6 @@
 import test_tabs { css, wait }
-import ../helpers { drawn_chair, drawn_place, drawn_seating, move_prop, prompt, open_game }
+import ../helpers/playing { move_prop, open_game }
+import ../helpers/reading { drawn_chair, drawn_place, drawn_seating, prompt }
 
 with test_tabs
 

@@ -1,0 +1,49 @@
+// Ways for page tests to open the game and play it. Chairs count from 1, as they do on the page.
+import test_tabs { BrowserTab, css, open_blank_tab, wait }
+import ./reading { drawn_place }
+
+pub fn lights_out(tab: BrowserTab) {
+  tab.click("Lights out")
+  wait(4s)
+}
+
+pub fn take_chair(tab: BrowserTab, chair: Int) {
+  tab.click("Take chair {chair}")
+  lights_out(tab)
+}
+
+pub fn open_case(tab: BrowserTab, number: Int) {
+  tab.click("Casebook")
+  tab.click(css("dialog li a[href$='case={number}']"))
+}
+
+pub fn move_prop(tab: BrowserTab, prop: Str, chair: Int) {
+  tab.click("The {prop}, at chair {drawn_place(tab, prop)}")
+  tab.click("Put the {prop} at chair {chair}")
+}
+
+// Sound needs a real browser, which is slow, so most tests play without it.
+pub fn open_game(address: Str) -> BrowserTab {
+  tab = open_blank_tab()
+  tab.store(:local, "musical-chairs-sound", "false")
+  tab.visit(address)
+  tab
+}
+
+// Plans each move by its keys, as in "2" or "c 3", and presses Try it. "" stays put.
+pub fn try_moves(tab: BrowserTab, moves: [Str]) {
+  for move in moves {
+    for key in move.split(' ') {
+      if not key.is_empty() { tab.press(key) }
+    }
+
+    tab.click("Try it")
+  }
+}
+
+pub fn open_rehearsal(number: Int, moves: [Str]) -> BrowserTab {
+  tab = open_game("/?case={number}")
+  tab.click("Rehearse")
+  try_moves(tab, moves)
+  tab
+}
