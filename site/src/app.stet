@@ -10,6 +10,7 @@ import ./dossier { Brief, Suspects }
 import ./help { Help, Reminder }
 import ./keys
 import ./play/game
+
 // Nothing calls this one, but its tasks only run if it's imported.
 import ./play/other_tabs
 import ./play/rehearsing

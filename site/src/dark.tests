@@ -1,7 +1,7 @@
 // A blackout counts from the moment that the lights go out.
 import test_tabs { BrowserTab, css, wait }
-import ./helpers/playing { open_case, open_game, open_rehearsal, take_chair }
-import ./helpers/reading { drawn_seating, heading, prompt, stars_in_casebook }
+import ./helpers/playing { open_case, open_game, open_rehearsal, press_keys, take_chair }
+import ./helpers/reading { drawn_seating, heading, notebook, prompt, stars_in_casebook }
 
 with test_tabs
 
@@ -14,7 +14,7 @@ fn spend_a_second_in_the_dark(tab: BrowserTab, chair: Int) {
 test "a winning move counts, once, after a reload in the dark" {
   tab = open_game("/")
   spend_a_second_in_the_dark(tab, 1)
-  expect tab.count(css(".move")) == 0 and not tab.is_visible("It was the Nephew!")
+  expect notebook(tab) == [] and not tab.is_visible("It was the Nephew!")
   tab.reload()
   expect tab.is_visible("It was the Nephew!") and tab.count(css(".score .earned")) == 3
   wait(4s)
@@ -25,7 +25,7 @@ test "a winning move earns its stars if another case is opened in the dark" {
   tab = open_game("/")
   spend_a_second_in_the_dark(tab, 1)
   open_case(tab, 2)
-  expect heading(tab) == "2. A Small Sherry" and tab.count(css(".move")) == 0
+  expect heading(tab) == "2. A Small Sherry" and notebook(tab) == []
   expect stars_in_casebook(tab, 1) == 3
 }
 
@@ -35,7 +35,7 @@ test "a blackout in a second tab follows the one that the first is still in" {
   spend_a_second_in_the_dark(second, 3)
   wait(3s)
   for tab in [first, second] {
-    expect tab.texts(css(".move")) == ["1. Take chair 2", "2. Take chair 3"]
+    expect notebook(tab) == ["1. Take chair 2", "2. Take chair 3"]
     expect drawn_seating(tab) == [8, 2, 1, 7, 6, 5]
   }
 }
@@ -44,7 +44,7 @@ test "for a player who stays, nothing gives the result away until the lights com
   tab = open_game("/")
   spend_a_second_in_the_dark(tab, 1)
   wait(2s)
-  expect prompt(tab) == "Chairs scrape in the dark…" and tab.count(css(".move")) == 0
+  expect prompt(tab) == "Chairs scrape in the dark…" and notebook(tab) == []
   expect tab.texts(css(".tally")) == ["0 blackouts · par 1"] and stars_in_casebook(tab, 1) == 0
   wait(1s)
   expect tab.is_visible("It was the Nephew!") and stars_in_casebook(tab, 1) == 3
@@ -52,10 +52,10 @@ test "for a player who stays, nothing gives the result away until the lights com
 
 test "a blackout counts if the page is closed at any moment of it" {
   tab = open_game("/?case=9")
-  for key in ["2", "l"] { tab.press(key) }
+  press_keys(tab, "2 l")
   wait(each(0ms, 700ms, 3190ms, 3210ms))
   tab.close()
-  expect open_game("/").texts(css(".move")) == ["1. Take chair 2"]
+  expect notebook(open_game("/")) == ["1. Take chair 2"]
 }
 
 fn ticks(tab: BrowserTab) -> List<Text> { tab.texts(css(".plate:has(.tick) .chair-number")) }

@@ -1,5 +1,7 @@
 import test_tabs { css }
-import ./helpers/playing { lights_out, move_prop, open_game, open_rehearsal, take_chair, try_moves }
+import ./helpers/playing {
+  lights_out, move_prop, open_game, open_rehearsal, press_keys, take_chair, try_moves,
+}
 import ./helpers/reading { drawn_place, listed_steps, prompt }
 import ./stories { stories }
 
@@ -121,9 +123,9 @@ test "a hint to do nothing is tried as staying put" with test_tabs {
 test "a replay keeps the plan and the hint, but Rehearse keeps only the plan" with test_tabs {
   tab = open_game("/?case=3")
   take_chair(tab, 1)
-  for key in ["h", "c", "4", "c"] { tab.press(key) }
+  press_keys(tab, "h c 4 c")
   expect prompt(tab) == "Choose an empty place for the cat."
-  for key in ["r", "escape"] { tab.press(key) }
+  press_keys(tab, "r escape")
   expect prompt(tab) == "Your plan: Move the cat to chair 4."
   expect tab.texts(css(".hint")) == ["You can finish in 1 blackout. Think about the cat."]
   expect tab.is_visible("Show me") and not tab.is_visible("Hint")
@@ -142,6 +144,6 @@ test "with no short way left, asking again plans nothing, and Undo finds one" wi
   expect tab.is_visible("Hint") and not tab.is_visible("Show me")
   tab.press("h")
   expect prompt(tab).ends_with("Take a chair, move an object or stay put.")
-  for key in ["u", "h"] { tab.press(key) }
+  press_keys(tab, "u h")
   expect tab.texts(css(".hint")) == ["You can finish in 4 blackouts. Think about your own chair."]
 }

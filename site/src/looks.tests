@@ -1,6 +1,6 @@
 // What has to be readable is measured where Chromium really draws it.
 import test_tabs { BrowserTab, css, wait }
-import ./helpers/playing { lights_out, move_prop, open_game, open_rehearsal }
+import ./helpers/playing { lights_out, move_prop, open_game, open_rehearsal, press_keys }
 import ./stories { stories }
 
 with test_tabs
@@ -38,9 +38,7 @@ test "at the verdict, the jewel case leaves every chair's number in view" {
   number = each(1..=stories.size)
   tab = open_still(number)
   tab.click("Rehearse")
-  for _ in 0..stories[number - 1].par {
-    for key in ["h", "h", "l"] { tab.press(key) }
-  }
+  for _ in 0..stories[number - 1].par { press_keys(tab, "h h l") }
 
   tab.click("Play it")
   wait(6s)

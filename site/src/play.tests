@@ -1,7 +1,7 @@
 // Plays generated sessions on the page and on a plain model, and compares them after each step.
 import test_tabs { BrowserTab, css, wait }
 import ./helpers/playing { open_case, open_game }
-import ./helpers/reading { drawn_chair, drawn_place, drawn_seating, prompt }
+import ./helpers/reading { drawn_chair, drawn_place, drawn_seating, notebook, prompt }
 import ./model { Dinner }
 import ./party { Prop }
 import ./ring { Chair }
@@ -212,7 +212,7 @@ fn expect_same(tab: BrowserTab, session: Session) {
 
   expect (prompt(tab) == "Your plan: Take chair {shown.detective + 1}.")
     == (session.plan is some(:sit(_)))
-  expect tab.count(css(".move")) == session.moves().size
+  expect notebook(tab).size == session.moves().size
   expect tab.count(css(".chairs.right")) == session.count_placed()
   expect tab.count(css(".verdict")) == if session.is_solved() { 1 } else { 0 }
   expect tab.count(css(".score .earned")) == session.stars()

@@ -1,7 +1,10 @@
 // Play it makes real blackouts of a rehearsal's steps.
 import test_tabs { css, wait }
-import ./helpers/playing { open_game, open_rehearsal, take_chair, try_moves }
-import ./helpers/reading { drawn_seating, in_place, is_rehearsing, listed_steps, outcomes, prompt, stars_in_casebook }
+import ./helpers/playing { open_game, open_rehearsal, press_keys, take_chair, try_moves }
+import ./helpers/reading {
+  drawn_seating, in_place, is_rehearsing, listed_steps, notebook, outcomes, prompt,
+  stars_in_casebook,
+}
 
 with test_tabs
 
@@ -13,14 +16,14 @@ test "four steps are played in one darkness, and Undo takes them back one at a t
   tab.click("Play it")
   wait(3100ms)
   expect prompt(tab) == "Chairs scrape in the dark…" and not is_rehearsing(tab)
-  expect tab.count(css(".move")) == 0 and stars_in_casebook(tab, 9) == 0
+  expect notebook(tab) == [] and stars_in_casebook(tab, 9) == 0
   wait(200ms)
   expect tab.is_visible("It was the Nephew!") and tab.count(css(".score .earned")) == 3
   expect tab.texts(css(".placed")) == in_place([1, 2, 3, 6]) and stars_in_casebook(tab, 9) == 3
   tab.click("Replay blackout 3")
   expect tab.has_text(css(".account p"), "Your move was: Move the trifle to chair 1.")
-  for key in ["escape", "u"] { tab.press(key) }
-  expect tab.count(css(".move")) == 3 and drawn_seating(tab) == [8, 3, 4, 6, 1, 7]
+  press_keys(tab, "escape u")
+  expect notebook(tab).size == 3 and drawn_seating(tab) == [8, 3, 4, 6, 1, 7]
   tab.click("Rehearse")
   expect listed_steps(tab) == [] and tab.is_disabled("Play it")
 }
@@ -55,7 +58,7 @@ test "the steps follow the real blackouts, and one that isn't reached isn't play
   tab.click("Play it")
   wait(4s)
   expect tab.is_visible("It was the Professor!") and tab.count(css(".score .earned")) == 3
-  expect tab.texts(css(".move")) == ["1. Take chair 1", "2. Move the cat to chair 3"]
+  expect notebook(tab) == ["1. Take chair 1", "2. Move the cat to chair 3"]
 }
 
 test "staying put is played in whichever chair the detective has, and eight steps are the most" {
@@ -66,7 +69,7 @@ test "staying put is played in whichever chair the detective has, and eight step
   expect drawn_seating(tab) == [8, 2, 1, 7, 6, 5]
   tab.click("Play it")
   wait(4s)
-  expect tab.texts(css(".move")) == ["1. Take chair 3", "2. Stay in chair 3"]
+  expect notebook(tab) == ["1. Take chair 3", "2. Stay in chair 3"]
   for button in ["Start over", "Rehearse"] { tab.click(button) }
   for _ in 0..8 { tab.click("Try it") }
   tab.press("l")
@@ -96,7 +99,7 @@ test "a step that's tried in another tab doesn't cut the darkness short, and isn
   expect prompt(first) == "Chairs scrape in the dark…"
   wait(4s)
   first.click("Rehearse")
-  expect first.count(css(".move")) == 2 and listed_steps(first) == ["1. Take chair 4"]
+  expect notebook(first).size == 2 and listed_steps(first) == ["1. Take chair 4"]
 }
 
 test "Play it ends the offer, and a double click plays the steps once" {
@@ -106,7 +109,7 @@ test "Play it ends the offer, and a double click plays the steps once" {
   tab.double_click("Play it")
   wait(8s)
   tab.click("Undo")
-  expect tab.count(css(".move")) == 0 and tab.is_disabled("Undo")
+  expect notebook(tab) == [] and tab.is_disabled("Undo")
 }
 
 test "steps can be tried and played even if nothing can be saved" {

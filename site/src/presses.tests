@@ -1,11 +1,12 @@
 // One press acts once, even if the key is held or the click is double.
-import json
 import test_tabs { BrowserTab, css, wait }
 import ./helpers/case_3 { Stage, put_case_3_at }
-import ./helpers/playing { lights_out, move_prop, open_game, open_rehearsal, take_chair }
+import ./helpers/playing {
+  lights_out, move_prop, open_game, open_rehearsal, press_keys, take_chair,
+}
 import ./helpers/reading { in_place, listed_steps, notebook, outcomes }
+import ./helpers/saves { saved_progress }
 import ./keys
-import ./progress { Progress }
 
 with test_tabs
 
@@ -43,7 +44,7 @@ test "in a rehearsal, a double click on Undo or a held L acts once, but quick pr
   tab.double_click("Undo")
   expect listed_steps(tab) == ["1. Take chair 1", "2. Take chair 2"]
   expect outcomes(tab) == in_place([3, 0])
-  for key in ["u", "u"] { tab.press(key) }
+  press_keys(tab, "u u")
   expect listed_steps(tab) == []
   tab.press("1")
   hold(tab, "l")
@@ -79,7 +80,7 @@ test "a held arrow goes on through a replay" {
 
 // The blackouts and the steps that are saved for case 3.
 fn count_kept(tab: BrowserTab) -> (Int, Int) {
-  kept = json.decode<Progress>(tab.stored(:local, "musical-chairs") else "")
+  kept = saved_progress(tab)
   (kept.moves(3).size, kept.steps(3).size)
 }
 

@@ -1,18 +1,16 @@
-import test_tabs { BrowserTab, css }
-import ./helpers/playing { lights_out, move_prop, open_game, open_rehearsal, take_chair, try_moves }
-import ./helpers/reading { drawn_chair, drawn_place, drawn_seating, is_rehearsing, listed_steps, notebook, prompt }
+import test_tabs { css }
+import ./helpers/playing {
+  lights_out, move_prop, open_game, open_rehearsal, press_keys, take_chair, try_moves,
+}
+import ./helpers/reading {
+  drawn_chair, drawn_place, drawn_seating, is_rehearsing, listed_steps, notebook, prompt,
+}
 
 with test_tabs
 
-fn after_taking_chair(chair: Int) -> BrowserTab {
-  tab = open_game("/")
-  tab.click("Take chair {chair}")
-  lights_out(tab)
-  tab
-}
-
 test "a replay starts from the old chairs, tells each choice, and ends where the blackout did" {
-  tab = after_taking_chair(4)
+  tab = open_game("/")
+  take_chair(tab, 4)
   tab.click("Replay")
   expect drawn_seating(tab) == [7, 8, 4, 1, 3, 6] and tab.is_disabled("Back")
   var headlines = List<Text>()
@@ -35,7 +33,8 @@ test "a replay starts from the old chairs, tells each choice, and ends where the
 }
 
 test "each free chair is marked with its distance from what the habit is about" {
-  tab = after_taking_chair(7)
+  tab = open_game("/")
+  take_chair(tab, 7)
   tab.click("Replay")
   tab.click("Next")
   expect tab.count(css(".clockwise")) == 0
@@ -62,12 +61,12 @@ test "an arrow goes clockwise from the suspect's own chair to the one that wins 
 }
 
 test "the notebook lists each move, and replays an earlier one without changing the case" {
-  tab = after_taking_chair(4)
+  tab = open_game("/")
+  take_chair(tab, 4)
   move_prop(tab, "cat", 5)
   lights_out(tab)
   lights_out(tab)
-  expect tab.texts(css(".move"))
-    == ["1. Take chair 4", "2. Move the cat to chair 5", "3. Stay in chair 4"]
+  expect notebook(tab) == ["1. Take chair 4", "2. Move the cat to chair 5", "3. Stay in chair 4"]
   expect tab.texts(css(".placed"))[..2] == ["4 of 6 in place", "3 of 6 in place"]
 
   tab.click("Take chair 2")
@@ -79,7 +78,8 @@ test "the notebook lists each move, and replays an earlier one without changing 
 }
 
 test "the winning blackout can be replayed, and then the verdict comes back" {
-  tab = after_taking_chair(1)
+  tab = open_game("/")
+  take_chair(tab, 1)
   tab.click("Replay")
   expect tab.count(css(".spotlight")) == 0
   tab.click("Close")
@@ -103,7 +103,8 @@ test "the words, the arrow and the list all follow a tie that goes the long way 
 }
 
 test "a replay opens with the move that was made" {
-  tab = after_taking_chair(4)
+  tab = open_game("/")
+  take_chair(tab, 4)
   tab.click("Replay")
   expect tab.has_text(css(".account p"), "Your move was: Take chair 4.")
 }
@@ -121,7 +122,8 @@ test "someone who sat down several turns ago isn't said to be standing" {
 }
 
 test "a replay says which blackout it is, and how many have sat down" {
-  tab = after_taking_chair(4)
+  tab = open_game("/")
+  take_chair(tab, 4)
   lights_out(tab)
   tab.click("Replay blackout 1")
   for _ in 0..2 { tab.click("Next") }
@@ -143,8 +145,9 @@ test "a step that runs has a replay, and the rehearsal is still open afterward" 
 }
 
 test "steps are replayed under their own numbers, apart from the real blackouts" {
-  tab = after_taking_chair(4)
-  for key in ["e", "r"] { tab.press(key) }
+  tab = open_game("/")
+  take_chair(tab, 4)
+  press_keys(tab, "e r")
   expect tab.is_disabled("Replay")
   try_moves(tab, ["c 5", "c 2", "s 5"])
   tab.click("Move step 3 earlier")

@@ -1,7 +1,8 @@
 // What the page keeps of a damaged save, and what it says.
-import test_tabs { BrowserTab, css, open_blank_tab, wait }
+import test_tabs { BrowserTab, css, wait }
 import ./helpers/playing { lights_out, move_prop, open_game }
 import ./helpers/reading { heading, notebook, prompt, stars_in_casebook }
+import ./helpers/saves { write_save }
 import ./progress { CaseFile, CaseNumber }
 
 const notice = "Some saved progress couldn’t be read."
@@ -10,19 +11,11 @@ const bad_second_entry = `{"latest":3,"files":[[1,{"moves":[{"sit":0}],"stars":3
 
 const cut_short = `{"latest":3,"files":[[1,{"mo`
 
-fn open_on(save: Str, address: Str = "/") -> BrowserTab {
-  tab = open_blank_tab()
-  tab.store(:local, "musical-chairs-sound", "false")
-  tab.store(:local, "musical-chairs", save)
-  tab.visit(address)
-  tab
-}
-
 fn first_stars(tab: BrowserTab) -> List<Int> { [1, 2, 3].map(n => stars_in_casebook(tab, n)) }
 
 test "one bad entry costs only its own case, and the page says so" with test_tabs {
-  tab = open_on(bad_second_entry)
-  expect heading(tab) == "3. The Cat Came Back" and tab.texts(css(".move")) == ["1. Take chair 1"]
+  tab = open_game("/", save: bad_second_entry)
+  expect heading(tab) == "3. The Cat Came Back" and notebook(tab) == ["1. Take chair 1"]
   expect tab.is_visible(notice) and first_stars(tab) == [3, 0, 0]
   move_prop(tab, "cat", 3)
   lights_out(tab)
@@ -31,8 +24,8 @@ test "one bad entry costs only its own case, and the page says so" with test_tab
 }
 
 test "text that's no save at all starts the game afresh, and the page says so" with test_tabs {
-  tab = open_on(cut_short)
-  expect heading(tab) == "1. The Cold Shoulder" and tab.count(css(".move")) == 0
+  tab = open_game("/", save: cut_short)
+  expect heading(tab) == "1. The Cold Shoulder" and notebook(tab) == []
   expect tab.is_visible(notice)
   tab.click("Casebook")
   expect tab.count(css("dialog .stars")) == 10 and tab.count(css("dialog .earned")) == 0
@@ -41,7 +34,7 @@ test "text that's no save at all starts the game afresh, and the page says so" w
 test "the notice stays until it's dismissed, and doesn't return once the game is saved"
     with test_tabs {
   // Opening a case other than the latest saves the game at once.
-  tab = open_on(each(bad_second_entry, cut_short), address: each("/", "/?case=5"))
+  tab = open_game(each("/", "/?case=5"), save: each(bad_second_entry, cut_short))
   wait(10m)
   expect tab.count(css(".toast")) == 1 and tab.is_visible(notice)
   tab.click("Dismiss")
@@ -56,9 +49,9 @@ test "the notice stays until it's dismissed, and doesn't return once the game is
 test "damage is reported once, even if it happens while the page is open" with test_tabs {
   tab = open_game("/")
   expect not tab.is_visible(notice)
-  tab.store(:local, "musical-chairs", each(bad_second_entry, cut_short))
+  write_save(tab, each(bad_second_entry, cut_short))
   expect tab.is_visible(notice)
-  tab.store(:local, "musical-chairs", bad_second_entry.replace("99", "98").replace("3}", "2}"))
+  write_save(tab, bad_second_entry.replace("99", "98").replace("3}", "2}"))
   expect tab.count(css(".toast")) == 1
   tab.click("OK")
   tab.hide()
@@ -67,23 +60,24 @@ test "damage is reported once, even if it happens while the page is open" with t
 }
 
 test "a dismissed notice stays away while nothing can be saved" with test_tabs {
-  tab = open_on(each(bad_second_entry, cut_short))
+  tab = open_game("/", save: each(bad_second_entry, cut_short))
   tab.set_storage_full(true)
   tab.click("Dismiss")
-  played = tab.count(css(".move"))
+  played = notebook(tab).size
   for _ in 0..2 { lights_out(tab) }
-  expect tab.count(css(".move")) == played + 2 and not tab.is_visible(notice)
+  expect notebook(tab).size == played + 2 and not tab.is_visible(notice)
 }
 
 test "a save from before Start over could be undone is sound" with test_tabs {
-  tab = open_on(bad_second_entry.replace("99", "4"))
+  tab = open_game("/", save: bad_second_entry.replace("99", "4"))
   expect first_stars(tab) == [3, 2, 0] and not tab.is_visible(notice)
 }
 
 test "of two entries with one number, the longer offer is kept beside the higher stars"
     with test_tabs {
-  tab = open_on(
-    `{"latest":3,"files":[[3,{"moves":[],"stars":1,"erased":[{"sit":1}]}],[3,{"moves":[],"stars":0,"erased":[{"sit":0},{"sit":1}]}]]}`
+  tab = open_game(
+    "/",
+    save: `{"latest":3,"files":[[3,{"moves":[],"stars":1,"erased":[{"sit":1}]}],[3,{"moves":[],"stars":0,"erased":[{"sit":0},{"sit":1}]}]]}`,
   )
   expect tab.is_visible(notice) and prompt(tab) == "Started over. Undo brings back 2 blackouts."
   tab.press("u")

@@ -1,8 +1,8 @@
 // Every tab shares what's saved, so these play in two at once.
-import json
-import test_tabs { BrowserTab, css, wait }
+import test_tabs { BrowserTab, wait }
 import ./helpers/playing { open_case, open_game, take_chair }
-import ./helpers/reading { prompt }
+import ./helpers/reading { notebook, prompt }
+import ./helpers/saves { saved_progress }
 import ./ring { Chair }
 import ./room { Move }
 import ./stories { stories }
@@ -14,7 +14,7 @@ test "a tab that was left open doesn't erase the moves that were made in another
   for chair in [2, 3, 4] { take_chair(other, chair) }
   take_chair(forgotten, 5)
   other.reload()
-  expect other.texts(css(".move"))
+  expect notebook(other)
     == ["1. Take chair 2", "2. Take chair 3", "3. Take chair 4", "4. Take chair 5"]
 }
 
@@ -117,7 +117,7 @@ fn expect_same(tab: BrowserTab, model: Model, side: Side) {
   is_dark = model.viewers[Int(side)].is_dark
   var noted = model.chairs(side)
   if is_dark { _ = noted.pop() }
-  listed = tab.texts(css(".move")).map(move => move.cut_last(' ').1?.to_int())
+  listed = notebook(tab).map(move => move.cut_last(' ').1?.to_int())
   expect listed == noted.map(chair => some(chair + 1))
   if is_dark {
     expect prompt(tab) == "Chairs scrape in the dark…"
@@ -138,8 +138,7 @@ fn play_in_two_tabs(steps: [(Side, Step)]) -> Model {
   take_step(tabs, edit model, :left, :wait)
 
   // What the tabs show is also what's saved. Reloading them to find out would be much slower.
-  text = tabs[0].stored(:local, "musical-chairs") else panic("nothing is saved")
-  kept = json.decode<Progress>(text)
+  kept = saved_progress(tabs[0])
   for number, chairs in model.chairs_taken {
     expect kept.moves(CaseNumber(number)) == chairs.map(chair => Move.sit(Chair(chair)))
   }

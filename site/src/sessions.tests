@@ -1,10 +1,9 @@
 // Rehearses and plays in two tabs at once, and compares both with a plain model after each action.
-import json
 import test_tabs { BrowserTab, css, wait }
-import ./helpers/playing { open_game }
-import ./helpers/reading { is_rehearsing, listed_steps, outcomes, prompt }
+import ./helpers/playing { open_game, press_keys }
+import ./helpers/reading { is_rehearsing, listed_steps, notebook, outcomes, prompt }
+import ./helpers/saves { saved_progress }
 import ./model { Dinner }
-import ./progress { Progress }
 import ./ring { Chair }
 import ./room { Move }
 import ./stories { stories }
@@ -106,10 +105,7 @@ fn Model.play(edit self, moves: List<Move>) {
 fn Model.make(edit self, tab: BrowserTab, viewer: Viewer, choice: Choice) {
   shown = @on_show(viewer)
   if obstacle_after(shown.moves, choice) is not none { return }
-  for key in choice.keys.split(' ') {
-    if not key.is_empty() { tab.press(key) }
-  }
-
+  press_keys(tab, choice.keys)
   tab.press("l")
   if shown.is_blocked or placed_after(shown.moves) == 6 { return }
   move = move_after(shown.moves, choice)
@@ -186,7 +182,7 @@ fn Model.expect_shown(self, tab: BrowserTab, viewer: Viewer) {
   rows = if viewer.is_rehearsing { @steps.size } else { 0 }
   expect is_rehearsing(tab) == viewer.is_rehearsing
   expect listed_steps(tab) == List.filled_by(rows, row => "{row + 1}. {@steps[row].text}")
-  expect outcomes(tab) == @run(rows).outcomes and tab.count(css(".move")) == @moves.size
+  expect outcomes(tab) == @run(rows).outcomes and notebook(tab).size == @moves.size
 
   shown = @on_show(viewer).moves
   listed = tab.texts(css(".suspect .sr-only")).map(text => Text(text.cut(',').0))
@@ -209,7 +205,7 @@ fn act_out(opening: [Choice], actions: [(Side, Action)]) -> Model {
     }
 
     for index, tab in tabs { now.expect_shown(tab, now.viewers[index]) }
-    kept = json.decode<Progress>(tabs[0].stored(:local, "musical-chairs") else "")
+    kept = saved_progress(tabs[0])
     expect kept.moves(3) == now.moves
       and kept.erased(3) == now.erased
       and kept.stars(3) == now.stars

@@ -15,7 +15,6 @@ test "turning the sound off is remembered, and the game plays on in silence" {
 
 test "a case can be played to its last chord with the sound on" {
   tab = open_tab("/")
-  tab.click("Take chair 1")
-  playing.lights_out(tab)
+  playing.take_chair(tab, 1)
   expect tab.is_visible("It was the Nephew!")
 }

@@ -2,6 +2,7 @@
 // them.
 import test_tabs { css }
 import ./helpers/playing { lights_out, open_game, take_chair }
+import ./helpers/saves { write_save }
 
 with test_tabs
 
@@ -22,7 +23,7 @@ test "wherever a score is shown, its shapes say what its label does" {
   (best, wasted) = (each(0..=3), each(0, 1, 3))
   tab = open_game("/?case=1")
   entries = [1, 2, 11].map(number => "[{number},\{\"stars\":{best}}]").join(",")
-  tab.store(:local, "musical-chairs", `{"latest":1,"files":[` + entries + "]}")
+  write_save(tab, `{"latest":1,"files":[` + entries + "]}")
   for _ in 0..wasted { lights_out(tab) }
   take_chair(tab, 1)
   tab.click("Casebook")

@@ -1,7 +1,12 @@
 // Trying steps in a rehearsal, and keeping them.
 import test_tabs { css, wait }
-import ./helpers/playing { lights_out, move_prop, open_case, open_game, open_rehearsal, take_chair, try_moves }
-import ./helpers/reading { drawn_seating, in_place, is_rehearsing, listed_steps, outcomes, prompt, stars_in_casebook }
+import ./helpers/playing {
+  lights_out, move_prop, open_case, open_game, open_rehearsal, press_keys, take_chair, try_moves,
+}
+import ./helpers/reading {
+  drawn_seating, in_place, is_rehearsing, listed_steps, notebook, outcomes, prompt,
+  stars_in_casebook,
+}
 
 with test_tabs
 
@@ -24,10 +29,10 @@ test "Rehearse keeps the plan, and Try it shows the outcome with no darkness" {
 
 test "a rehearsal can't be opened in the dark, in a replay or at the verdict" {
   tab = open_game("/")
-  for key in ["4", "l", "e"] { tab.press(key) }
+  press_keys(tab, "4 l e")
   expect not is_rehearsing(tab) and tab.is_disabled("Rehearse")
   wait(4s)
-  for key in ["r", "e", "escape"] { tab.press(key) }
+  press_keys(tab, "r e escape")
   expect not is_rehearsing(tab)
   take_chair(tab, 1)
   tab.press("e")
@@ -36,24 +41,24 @@ test "a rehearsal can't be opened in the dark, in a replay or at the verdict" {
 
 test "Escape leaves only when there's nothing else to back out of, and Leave drops the plan" {
   tab = open_rehearsal(9, [])
-  for key in ["c", "3", "c", "l", "escape", "escape"] { tab.press(key) }
+  press_keys(tab, "c 3 c l escape escape")
   expect prompt(tab) == "Nothing counts here. Plan a move, and try it."
   tab.press("escape")
   expect not is_rehearsing(tab)
-  for key in ["e", "2"] { tab.press(key) }
+  press_keys(tab, "e 2")
   tab.click("Leave")
   expect prompt(tab) == "Take any chair, or move one object on the table."
 }
 
 test "a plan that can't follow the steps isn't kept" {
   tab = open_rehearsal(9, ["s 4"])
-  for key in ["escape", "c", "4", "e"] { tab.press(key) }
+  press_keys(tab, "escape c 4 e")
   expect prompt(tab) == "Plan step 2, or stay put, and try it."
 }
 
 test "a rehearsal that would do it names nobody, earns nothing and takes no more steps" {
   tab = open_rehearsal(3, ["1", "c 3"])
-  for key in ["4", "l"] { tab.press(key) }
+  press_keys(tab, "4 l")
   expect prompt(tab) == "That would do it, in 2 blackouts." and tab.is_disabled("Try it")
   expect tab.count(css(".verdict, .spotlight, .necklace")) == 0 and stars_in_casebook(tab, 3) == 0
   tab.press("u")
@@ -79,7 +84,7 @@ test "steps leave the offer alone, and are worked out again as the real room cha
   tab.click("Rehearse")
   expect outcomes(tab) == ["Blocked by the sherry"] and tab.is_disabled("Try it")
   for _ in 0..2 { tab.press("u") }
-  expect listed_steps(tab) == [] and tab.count(css(".move")) == 2
+  expect listed_steps(tab) == [] and notebook(tab).size == 2
 }
 
 test "each case keeps its own steps, and opens on the real game" {
@@ -172,7 +177,7 @@ test "Change shows the room before its step, with nothing planned, until it's ca
   tab.click("Change step 2")
   expect prompt(tab) == "Change step 2: plan a move, or stay put, and try it."
   expect drawn_seating(tab) == [8, 1, 3, 6, 7, 5] and tab.is_visible("The sherry, at chair 2")
-  for key in ["7", "escape"] { tab.press(key) }
+  press_keys(tab, "7 escape")
   expect prompt(tab).starts_with("Change step 2")
   if each(true, false) { tab.press("escape") } else { tab.click("Change step 2") }
   expect prompt(tab).starts_with("Plan step 3") and drawn_seating(tab) == [8, 3, 4, 6, 7, 5]
@@ -194,19 +199,19 @@ test "a double click removes one step, and one on any other button plays nothing
   expect listed_steps(tab) == ["1. Take chair 3", "2. Take chair 4", "3. Take chair 5"]
   for button in ["Leave", "Change step 3"] { tab.double_click(button) }
   wait(4s)
-  expect is_rehearsing(tab) and listed_steps(tab).size == 3 and tab.count(css(".move")) == 0
+  expect is_rehearsing(tab) and listed_steps(tab).size == 3 and notebook(tab) == []
 }
 
 test "Rehearse leaves an object in the hand only if there's room for another step" {
   no_room = "There’s no room for more steps. Change or remove one."
   tab = open_game("/?case=9")
-  for key in ["c", "e"] { tab.press(key) }
+  press_keys(tab, "c e")
   expect is_rehearsing(tab) and prompt(tab) == "Choose an empty place for the cat."
   tab.press("3")
   for _ in 0..8 { tab.press("l") }
   expect listed_steps(tab)[0] == "1. Move the cat to chair 3"
   expect outcomes(tab) == in_place([1, 2, 2, 2, 2, 2, 2, 2]) and prompt(tab) == no_room
-  for key in ["escape", "s"] { tab.press(key) }
+  press_keys(tab, "escape s")
   expect prompt(tab) == "Choose an empty place for the sherry."
   tab.press("e")
   expect tab.count(css(".held")) == 0 and prompt(tab) == no_room

@@ -1,7 +1,7 @@
 // Undo brings back the blackouts that Start over or Play again erased.
 import test_tabs { css, wait }
 import ./helpers/playing { lights_out, move_prop, open_case, open_game, take_chair }
-import ./helpers/reading { drawn_seating, prompt }
+import ./helpers/reading { drawn_seating, notebook, prompt }
 
 with test_tabs
 
@@ -17,10 +17,10 @@ test "Play again can be undone after a reload, and Undo then goes back a blackou
   expect tab.is_disabled("Replay") and tab.is_disabled("Start over")
   tab.reload()
   tab.click("Undo")
-  expect tab.texts(css(".move")) == ["1. Take chair 1", "2. Move the cat to chair 3"]
+  expect notebook(tab) == ["1. Take chair 1", "2. Move the cat to chair 3"]
   expect tab.is_visible("It was the Professor!") and tab.count(css(".score .earned")) == 3
   tab.press("u")
-  expect tab.texts(css(".move")) == ["1. Take chair 1"] and drawn_seating(tab) == [8, 5, 2, 3, 4, 6]
+  expect notebook(tab) == ["1. Take chair 1"] and drawn_seating(tab) == [8, 5, 2, 3, 4, 6]
 }
 
 test "the next blackout ends the offer, even if it's then undone" {
@@ -30,7 +30,7 @@ test "the next blackout ends the offer, even if it's then undone" {
   expect prompt(tab) == "Started over. Undo brings back 3 blackouts."
   take_chair(tab, 2)
   tab.click("Undo")
-  expect tab.count(css(".move")) == 0 and drawn_seating(tab) == [4, 3, 8, 2, 5, 7]
+  expect notebook(tab) == [] and drawn_seating(tab) == [4, 3, 8, 2, 5, 7]
   expect tab.is_disabled("Undo")
   expect prompt(tab) == "Take any chair, or move one object on the table."
 }
@@ -45,7 +45,7 @@ test "the offer belongs to the case, and every tab on it has it" {
   second.click("Undo")
   open_case(first, 9)
   for tab in [first, second] {
-    expect tab.texts(css(".move")) == ["1. Take chair 2"]
+    expect notebook(tab) == ["1. Take chair 2"]
     expect drawn_seating(tab) == [8, 1, 3, 6, 7, 5]
   }
 }
@@ -58,11 +58,11 @@ test "no button but Undo takes blackouts away, unless Undo brings back the very 
 
   // Chair 1 solves the case, and chair 4 doesn't.
   take_chair(tab, each(1, 4))
-  (played, screen) = (tab.count(css(".move")), tab.screen())
+  (played, screen) = (notebook(tab).size, tab.screen())
   for button in tab.texts(css(".moves button:enabled")) {
     if button == "Undo" { continue }
     tab.click(button)
-    if tab.address() == "/?case=1" and tab.count(css(".move")) < played {
+    if tab.address() == "/?case=1" and notebook(tab).size < played {
       tab.press("u")
       expect tab.screen() == screen
     }
@@ -70,7 +70,7 @@ test "no button but Undo takes blackouts away, unless Undo brings back the very 
     // Whatever the button began is put back as it was, for the next one.
     wait(4s)
     tab.visit("/?case=1")
-    if tab.count(css(".move")) > played { tab.press("u") }
+    if notebook(tab).size > played { tab.press("u") }
   }
 }
 
@@ -83,7 +83,7 @@ test "a double click on either button leaves the offer standing, and U takes it"
   wait(4s)
   expect prompt(tab) == "Started over. Undo brings back 1 blackout."
   tab.press("u")
-  expect tab.texts(css(".move")) == ["1. Take chair {chair}"]
+  expect notebook(tab) == ["1. Take chair {chair}"]
 }
 
 test "starting over can be undone even if nothing can be saved" {
@@ -92,5 +92,5 @@ test "starting over can be undone even if nothing can be saved" {
   tab.set_storage_full(true)
   take_chair(tab, 5)
   for button in ["Start over", "Undo"] { tab.click(button) }
-  expect tab.texts(css(".move")) == ["1. Take chair 4", "2. Take chair 5"]
+  expect notebook(tab) == ["1. Take chair 4", "2. Take chair 5"]
 }

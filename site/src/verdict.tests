@@ -1,5 +1,5 @@
 import test_tabs { css }
-import ./helpers/playing { lights_out, open_game }
+import ./helpers/playing { lights_out, open_game, take_chair }
 import ./helpers/reading { drawn_chair, drawn_seating }
 
 with test_tabs
@@ -32,8 +32,7 @@ test "each extra blackout is counted, and costs stars" {
   )
   tab = open_game("/")
   for _ in 0..wasted { lights_out(tab) }
-  tab.click("Take chair 1")
-  lights_out(tab)
+  take_chair(tab, 1)
   expect tab.has_text(css(".score"), "Solved in {ending}")
   expect tab.count(css(".score .earned")) == stars
   expect tab.attribute(css(".score .stars"), "aria-label") == "{stars} of 3 stars"

@@ -1,5 +1,7 @@
 // Puts case 3 at any stage of play, for the tests that try every kind of screen.
 import test_tabs { BrowserTab }
+import ./playing { press_keys }
+import ./saves { write_save }
 
 // Each kind of screen, with what's saved for it and the keys that are then pressed.
 pub table Stage | entry: Str                                | keys: Str {
@@ -18,10 +20,8 @@ pub table Stage | entry: Str                                | keys: Str {
 pub fn put_case_3_at(tab: BrowserTab, stage: Stage) {
   if tab.address() != "/?case=3" { tab.visit("/?case=3") }
   for saved in [Stage.fresh, Stage.solved, stage] {
-    tab.store(:local, "musical-chairs", `{"latest":3,"files":[[3,{` + saved.entry + "}]]}")
+    write_save(tab, `{"latest":3,"files":[[3,{` + saved.entry + "}]]}")
   }
 
-  for key in stage.keys.split(' ') {
-    if not key.is_empty() { tab.press(key) }
-  }
+  press_keys(tab, stage.keys)
 }

@@ -1,6 +1,23 @@
 // Ways for page tests to open the game and play it. Chairs count from 1, as they do on the page.
 import test_tabs { BrowserTab, css, open_blank_tab, wait }
 import ./reading { drawn_place }
+import ./saves { write_save }
+
+// Sound needs a real browser, which is slow, so most tests play without it.
+pub fn open_game(address: Str, save: Str? = none) -> BrowserTab {
+  tab = open_blank_tab()
+  tab.store(:local, "musical-chairs-sound", "false")
+  if save is some(text) { write_save(tab, text) }
+  tab.visit(address)
+  tab
+}
+
+// Presses each key in turn, as in "c 3 l". "" presses none.
+pub fn press_keys(tab: BrowserTab, keys: Str) {
+  for key in keys.split(' ') {
+    if not key.is_empty() { tab.press(key) }
+  }
+}
 
 pub fn lights_out(tab: BrowserTab) {
   tab.click("Lights out")
@@ -22,21 +39,10 @@ pub fn move_prop(tab: BrowserTab, prop: Str, chair: Int) {
   tab.click("Put the {prop} at chair {chair}")
 }
 
-// Sound needs a real browser, which is slow, so most tests play without it.
-pub fn open_game(address: Str) -> BrowserTab {
-  tab = open_blank_tab()
-  tab.store(:local, "musical-chairs-sound", "false")
-  tab.visit(address)
-  tab
-}
-
 // Plans each move by its keys, as in "2" or "c 3", and presses Try it. "" stays put.
 pub fn try_moves(tab: BrowserTab, moves: [Str]) {
   for move in moves {
-    for key in move.split(' ') {
-      if not key.is_empty() { tab.press(key) }
-    }
-
+    press_keys(tab, move)
     tab.click("Try it")
   }
 }

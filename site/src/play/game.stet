@@ -31,8 +31,11 @@ pub live shown = match (darkness.current, replaying.current) {
 }
 
 // The plates are ticked for this scene. In the dark it stands still, so that no tick comes early.
-pub live ticked =
-  if darkness.has_fallen { scene.planning(@inquiry.room(), planning.plan) } else { @shown }
+pub live ticked = if darkness.has_fallen {
+  scene.planning(@inquiry.room(), planning.plan)
+} else {
+  @shown
+}
 
 // Nothing else goes on in the dark.
 tested claim if darkness.has_fallen { not replaying.is_open and not rehearsing.is_open }
