@@ -1,5 +1,6 @@
 // A slow, plain copy of the rules in README.md, and of what a replay should say about them. It
 // shares only types with the game, so that one slip can't change both. Chairs count from 0.
+import ./mystery { Mystery }
 import ./party { Habit, Habits, Suspect }
 import ./room { Move, Room, Seating }
 
@@ -15,6 +16,27 @@ pub fn dinner_of(room: Room) -> Dinner {
     chairs: room.seating.map(chair => Int(chair)),
     detective: room.setup.detective,
     objects: room.setup.props.map(chair => Int(chair)),
+  }
+}
+
+// The room after a blackout for each of these moves, from the start of the case.
+pub fn dinner_after(mystery: Mystery, moves: [Move]) -> Dinner {
+  var now = dinner_of(mystery.start)
+  for move in moves { now = play(mystery.habits, mystery.old_seating, now, move).after }
+  now
+}
+
+pub fn placed_after(mystery: Mystery, moves: [Move]) -> Int {
+  chairs = dinner_after(mystery, moves).chairs
+  [0, 1, 2, 3, 4, 5].count(rank => chairs[rank] == mystery.old_seating[rank])
+}
+
+pub fn stars_after(mystery: Mystery, moves: [Move]) -> Int {
+  if placed_after(mystery, moves) < 6 { return 0 }
+  match moves.size - mystery.par {
+    0 => 3
+    1..=2 => 2
+    else => 1
   }
 }
 

@@ -44,8 +44,8 @@ test "on a small phone, every word and button stays whole from the first move to
 
 // The taller a sideways phone is, the more of its width the picture takes.
 fn expect_whole_on_every_phone(tab: BrowserTab) {
-  sideways = List.filled_by(17, step => (568 + 24 * step, 320 + 12 * step))
-  upright = List.filled_by(9, step => (320 + 20 * step, 568 + 48 * step))
+  sideways = List.filled_by(17, i => (568 + 24 * i, 320 + 12 * i))
+  upright = List.filled_by(9, i => (320 + 20 * i, 568 + 48 * i))
   for (width, height) in sideways + upright + [(568, 430), (740, 320), (932, 430)] {
     tab.resize(width, height)
     expect_whole(tab, width)

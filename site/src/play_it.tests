@@ -1,10 +1,7 @@
 // Play it makes real blackouts of a rehearsal's steps.
 import test_tabs { css, wait }
 import ./helpers/playing { open_game, open_rehearsal, press_keys, take_chair, try_moves }
-import ./helpers/reading {
-  drawn_seating, in_place, is_rehearsing, listed_steps, notebook, outcomes, prompt,
-  stars_in_casebook,
-}
+import ./helpers/reading { drawn_seating, in_place, is_rehearsing, listed_steps, notebook, outcomes, prompt, stars_in_casebook }
 
 with test_tabs
 

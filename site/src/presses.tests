@@ -1,9 +1,7 @@
 // One press acts once, even if the key is held or the click is double.
 import test_tabs { BrowserTab, css, wait }
 import ./helpers/case_3 { Stage, put_case_3_at }
-import ./helpers/playing {
-  lights_out, move_prop, open_game, open_rehearsal, press_keys, take_chair,
-}
+import ./helpers/playing { lights_out, move_prop, open_game, open_rehearsal, press_keys, take_chair }
 import ./helpers/reading { in_place, listed_steps, notebook, outcomes }
 import ./helpers/saves { saved_progress }
 import ./keys

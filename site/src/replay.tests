@@ -1,10 +1,6 @@
 import test_tabs { css }
-import ./helpers/playing {
-  lights_out, move_prop, open_game, open_rehearsal, press_keys, take_chair, try_moves,
-}
-import ./helpers/reading {
-  drawn_chair, drawn_place, drawn_seating, is_rehearsing, listed_steps, notebook, prompt,
-}
+import ./helpers/playing { lights_out, move_prop, open_game, open_rehearsal, press_keys, take_chair, try_moves }
+import ./helpers/reading { drawn_chair, drawn_place, drawn_seating, is_rehearsing, listed_steps, notebook, prompt }
 
 with test_tabs
 

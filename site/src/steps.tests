@@ -1,12 +1,7 @@
 // Trying steps in a rehearsal, and keeping them.
 import test_tabs { css, wait }
-import ./helpers/playing {
-  lights_out, move_prop, open_case, open_game, open_rehearsal, press_keys, take_chair, try_moves,
-}
-import ./helpers/reading {
-  drawn_seating, in_place, is_rehearsing, listed_steps, notebook, outcomes, prompt,
-  stars_in_casebook,
-}
+import ./helpers/playing { lights_out, move_prop, open_case, open_game, open_rehearsal, press_keys, take_chair, try_moves }
+import ./helpers/reading { drawn_seating, in_place, is_rehearsing, listed_steps, notebook, outcomes, prompt, stars_in_casebook }
 
 with test_tabs
 

@@ -12,6 +12,13 @@ pub fn open_game(address: Str, save: Str? = none) -> BrowserTab {
   tab
 }
 
+// One of two tabs, which share what's saved.
+pub type Side = left | right
+
+pub fn open_two_tabs(number: Int) -> [BrowserTab; 2] {
+  [open_game("/?case={number}"), open_game("/?case={number}")]
+}
+
 // Presses each key in turn, as in "c 3 l". "" presses none.
 pub fn press_keys(tab: BrowserTab, keys: Str) {
   for key in keys.split(' ') {

@@ -1,32 +1,31 @@
-// Every tab shares what's saved, so these play in two at once.
+// Generated sessions of the real game in two tabs, compared with one shared game after each action.
+// They cover what a tab does when the other plays, undoes or starts over, even in the dark.
 import test_tabs { BrowserTab, wait }
-import ./helpers/playing { open_case, open_game, take_chair }
-import ./helpers/reading { notebook, prompt }
-import ./helpers/saves { saved_progress }
-import ./ring { Chair }
-import ./room { Move }
-import ./stories { stories }
+import ../helpers/playing { Side, open_case, open_two_tabs }
+import ../helpers/reading { notebook, prompt }
+import ../helpers/saves { saved_progress }
+import ../progress { CaseNumber }
+import ../ring { Chair }
+import ../room { Move }
+import ../stories { stories }
 
 with test_tabs
 
-test "a tab that was left open doesn't erase the moves that were made in another" {
-  (forgotten, other) = (open_game("/?case=9"), open_game("/?case=9"))
-  for chair in [2, 3, 4] { take_chair(other, chair) }
-  take_chair(forgotten, 5)
-  other.reload()
-  expect notebook(other)
-    == ["1. Take chair 2", "2. Take chair 3", "3. Take chair 4", "4. Take chair 5"]
-}
-
 // Taking chairs never solves these two, so the model needs none of the rules of a blackout.
-type Case = Int where it == 9 or it == 10
-
-type Side = left | right
+type Number = Int where it == 9 or it == 10
 
 // `lights_out` only starts a blackout, so that more can happen before `wait` ends it.
-type Step = play(Chair) | plan(Chair) | lights_out | wait | undo | start_over | reload | open(Case)
+type Action =
+  | play(Chair)
+  | plan(Chair)
+  | lights_out
+  | wait
+  | undo
+  | start_over
+  | reload
+  | open(Number)
 
-type Steps = List<(Side, Step)> where it.size <= 8
+type Actions = List<(Side, Action)> where it.size <= 8
 
 data Viewer { number: Int = 9, plan: Int? = none, is_dark: Bool = false }
 
@@ -61,13 +60,13 @@ fn Model.change_case(edit self, side: Side, chairs: List<Int>, erased: List<Int>
   }
 }
 
-fn take_step(tabs: [BrowserTab], edit model: Model, side: Side, step: Step) {
+fn act(tabs: [BrowserTab], edit model: Model, side: Side, action: Action) {
   tab = tabs[Int(side)]
   is_lit = not model.viewers[Int(side)].is_dark
   chairs = model.chairs(side)
-  match step {
-    :play(chair) => for part in [Step.plan(chair), Step.lights_out, Step.wait] {
-      take_step(tabs, edit model, side, part)
+  match action {
+    :play(chair) => for part in [Action.plan(chair), Action.lights_out, Action.wait] {
+      act(tabs, edit model, side, part)
     }
     :plan(chair) => {
       tab.press("{chair + 1}")
@@ -130,12 +129,12 @@ fn expect_same(tab: BrowserTab, model: Model, side: Side) {
   }
 }
 
-fn play_in_two_tabs(steps: [(Side, Step)]) -> Model {
-  tabs = [open_game("/?case=9"), open_game("/?case=9")]
+fn play_in_two_tabs(actions: [(Side, Action)]) -> Model {
+  tabs = open_two_tabs(9)
   var model = Model {}
-  for turn in steps { take_step(tabs, edit model, turn.0, turn.1) }
+  for turn in actions { act(tabs, edit model, turn.0, turn.1) }
 
-  take_step(tabs, edit model, :left, :wait)
+  act(tabs, edit model, :left, :wait)
 
   // What the tabs show is also what's saved. Reloading them to find out would be much slower.
   kept = saved_progress(tabs[0])
@@ -146,9 +145,9 @@ fn play_in_two_tabs(steps: [(Side, Step)]) -> Model {
   model
 }
 
-test "two tabs share one game of each case, whatever is done in them" (steps: Steps) {
+test "two tabs share one game of each case, whatever is done in them" (actions: Actions) {
   set_time_limit(120s)
-  _ = play_in_two_tabs(steps)
+  _ = play_in_two_tabs(actions)
 }
 
 test "a blackout in one tab shows in the other, and is still there after a reload" {

@@ -1,19 +1,21 @@
-// Plays generated sessions on the page and on a plain model, and compares them after each step.
+// Generated sessions of the real game in one tab, compared with a plain model after each action.
+// They cover the keys, plans, replays, undos, fresh starts, reloads and changes of case.
 import test_tabs { BrowserTab, css, wait }
-import ./helpers/playing { open_case, open_game }
-import ./helpers/reading { drawn_chair, drawn_place, drawn_seating, notebook, prompt }
-import ./model { Dinner }
-import ./party { Prop }
-import ./ring { Chair }
-import ./room { Move }
-import ./stories { stories }
+import ../helpers/playing { open_case, open_game }
+import ../helpers/reading { drawn_chair, drawn_place, drawn_seating, notebook, prompt }
+import ../model { Dinner, dinner_after, placed_after, stars_after }
+import ../mystery { Mystery }
+import ../party { Prop }
+import ../ring { Chair }
+import ../room { Move }
+import ../stories { stories }
 
 with test_tabs
 
 // Two short cases, so that a session often solves one and comes back to it.
-type Case = Int where it == 1 or it == 3
+type Number = Int where it == 1 or it == 3
 
-type Step =
+type Action =
   | chair(Chair)
   | prop(Prop)
   | escape
@@ -23,9 +25,9 @@ type Step =
   | start_over
   | replay
   | reload
-  | open(Case)
+  | open(Number)
 
-type Steps = List<Step> where it.size <= 14
+type Actions = List<Action> where it.size <= 14
 
 data Session {
   number: Int = 1,
@@ -42,32 +44,15 @@ fn Session.moves(self) -> List<Move> { @played.get(@number) else [] }
 
 fn Session.on_offer(self) -> List<Move> { @erased.get(@number) else [] }
 
-fn Session.dinner_after(self, blackouts: Int) -> Dinner {
-  story = stories[@number - 1]
-  var now = model.dinner_of(story.start)
-  for move in @moves()[..blackouts] {
-    now = model.play(story.habits, story.old_seating, now, move).after
-  }
+fn Session.story(self) -> Mystery { stories[@number - 1] }
 
-  now
-}
+fn Session.dinner(self) -> Dinner { dinner_after(@story(), @moves()) }
 
-fn Session.dinner(self) -> Dinner { @dinner_after(@moves().size) }
-
-fn Session.count_placed(self) -> Int {
-  [0, 1, 2, 3, 4, 5].count(rank => @dinner().chairs[rank] == stories[@number - 1].old_seating[rank])
-}
+fn Session.count_placed(self) -> Int { placed_after(@story(), @moves()) }
 
 fn Session.is_solved(self) -> Bool { @count_placed() == 6 }
 
-fn Session.stars(self) -> Int {
-  if not @is_solved() { return 0 }
-  match @moves().size - stories[@number - 1].par {
-    0 => 3
-    1..=2 => 2
-    else => 1
-  }
-}
+fn Session.stars(self) -> Int { stars_after(@story(), @moves()) }
 
 fn Session.empty_hands(edit self) {
   @plan = none
@@ -121,8 +106,8 @@ fn Session.start_over(edit self) {
   @empty_hands()
 }
 
-fn take_step(tab: BrowserTab, edit session: Session, step: Step) {
-  match step {
+fn act(tab: BrowserTab, edit session: Session, action: Action) {
+  match action {
     :chair(chair) => {
       tab.press("{chair + 1}")
       session.choose_chair(chair)
@@ -140,9 +125,9 @@ fn take_step(tab: BrowserTab, edit session: Session, step: Step) {
       wait(4s)
       session.lights_out()
     }
-    :play(:sit(chair)) => take_steps(tab, edit session, [:chair(chair), :lights_out])
+    :play(:sit(chair)) => act_out(tab, edit session, [:chair(chair), :lights_out])
     :play(:place(prop, chair)) =>
-      take_steps(tab, edit session, [:prop(prop), :chair(chair), :lights_out])
+      act_out(tab, edit session, [:prop(prop), :chair(chair), :lights_out])
     :undo => {
       tab.press("u")
       session.undo()
@@ -170,18 +155,18 @@ fn take_step(tab: BrowserTab, edit session: Session, step: Step) {
   }
 }
 
-fn take_steps(tab: BrowserTab, edit session: Session, steps: [Step]) {
-  for step in steps {
-    take_step(tab, edit session, step)
+fn act_out(tab: BrowserTab, edit session: Session, actions: [Action]) {
+  for action in actions {
+    act(tab, edit session, action)
     expect_same(tab, session)
   }
 }
 
 fn expect_replay(tab: BrowserTab, session: Session) {
   last = session.moves().size - 1
-  story = stories[session.number - 1]
-  told =
-    model.play(story.habits, story.old_seating, session.dinner_after(last), session.moves()[last])
+  story = session.story()
+  before = dinner_after(story, session.moves()[..last])
+  told = model.play(story.habits, story.old_seating, before, session.moves()[last])
   for rank in 0..6 {
     tab.press("right")
     expect tab.texts(css(".account h3, .account p")) == [told.headlines[rank], told.accounts[rank]]
@@ -200,7 +185,7 @@ fn expect_same(tab: BrowserTab, session: Session) {
     expect Prop.all.map(prop => drawn_place(tab, prop.name) - 1) == shown.objects
   }
 
-  goal = stories[session.number - 1].old_seating
+  goal = session.story().old_seating
   expect tab.texts(css(".suspect .sr-only")) == List.filled_by(
     6,
     rank => "In chair {shown.chairs[rank] + 1}, and belongs in chair {goal[rank] + 1}.",
@@ -222,10 +207,10 @@ fn expect_same(tab: BrowserTab, session: Session) {
     == (not session.on_offer().is_empty() and session.plan is none and session.held is none)
 }
 
-fn play_session(steps: [Step], reads_picture: Bool = false) -> Session {
+fn play_session(actions: [Action], reads_picture: Bool = false) -> Session {
   tab = open_game("/")
   var session = Session { reads_picture }
-  take_steps(tab, edit session, steps)
+  act_out(tab, edit session, actions)
   tab.click("Casebook")
   for number in [1, 3] {
     earned = tab.count(css("dialog li a[href$='case={number}'] .earned"))
@@ -235,20 +220,20 @@ fn play_session(steps: [Step], reads_picture: Bool = false) -> Session {
   session
 }
 
-test "the page agrees with a plain model, whatever the player does" (steps: Steps) {
+test "the page agrees with a plain model, whatever the player does" (actions: Actions) {
   set_time_limit(120s)
-  _ = play_session(steps)
+  _ = play_session(actions)
 }
 
 // Generated sessions are mostly short, so this one makes sure of the later stages.
 test "the page agrees with the model through two cases, with undos, replays and reloads" {
   set_time_limit(120s)
-  steps: List<Step> = [
+  actions: List<Action> = [
     :play(:sit(3)), :play(:place(:trifle, 4)), :prop(:cat), :replay, :undo, :play(:sit(0)), :replay,
     :chair(5), :lights_out, :open(3), :play(:sit(0)), :chair(6), :reload, :play(:place(:cat, 2)),
     :undo, :lights_out, :open(1), :undo, :prop(:sherry), :chair(4), :escape, :undo, :open(3),
   ]
-  session = play_session(steps, reads_picture: true)
+  session = play_session(actions, reads_picture: true)
   expect session.best[1] == 2 and session.best[3] == 3
 }
 

@@ -1,14 +1,17 @@
-// Rehearses and plays in two tabs at once, and compares both with a plain model after each action.
+// Generated sessions of rehearsing in two tabs, compared with a plain model after each action. They
+// try, move, change, remove and play steps, among real blackouts, undos and fresh starts.
 import test_tabs { BrowserTab, css, wait }
-import ./helpers/playing { open_game, press_keys }
-import ./helpers/reading { is_rehearsing, listed_steps, notebook, outcomes, prompt }
-import ./helpers/saves { saved_progress }
-import ./model { Dinner }
-import ./ring { Chair }
-import ./room { Move }
-import ./stories { stories }
+import ../helpers/playing { Side, open_two_tabs, press_keys }
+import ../helpers/reading { is_rehearsing, listed_steps, notebook, outcomes, prompt }
+import ../helpers/saves { saved_progress }
+import ../model { dinner_after, placed_after, stars_after }
+import ../ring { Chair }
+import ../room { Move }
+import ../stories { stories }
 
 with test_tabs
+
+const story = stories[2]
 
 // In case 3, these few moves often block each other, and the first two solve it.
 table Choice | keys: Str | move: Move?            | text: Str {
@@ -19,7 +22,6 @@ table Choice | keys: Str | move: Move?            | text: Str {
 }
 
 type Row = Int where 0 <= it < 3
-type Side = left | right
 
 // `make` tries a move in a rehearsal, and otherwise plays it.
 type Action =
@@ -46,28 +48,13 @@ data Model {
   viewers: [Viewer; 2] = [Viewer {}, Viewer {}],
 }
 
-fn dinner_after(moves: [Move]) -> Dinner {
-  story = stories[2]
-  var now = model.dinner_of(story.start)
-  for move in moves {
-    now = model.play(story.habits, story.old_seating, now, move).after
-  }
-
-  now
-}
-
-fn placed_after(moves: [Move]) -> Int {
-  chairs = dinner_after(moves).chairs
-  [0, 1, 2, 3, 4, 5].count(rank => chairs[rank] == stories[2].old_seating[rank])
-}
-
 fn move_after(moves: [Move], choice: Choice) -> Move {
-  choice.move else Move.sit(Chair(dinner_after(moves).detective))
+  choice.move else Move.sit(Chair(dinner_after(story, moves).detective))
 }
 
 fn obstacle_after(moves: [Move], choice: Choice) -> Text? {
   some(:place(_, chair)) = choice.move else return none
-  Text(["sherry", "cat", "trifle"][try dinner_after(moves).objects.find(chair)])
+  Text(["sherry", "cat", "trifle"][try dinner_after(story, moves).objects.find(chair)])
 }
 
 // `moves` has the real ones, and then those of the steps that run.
@@ -76,14 +63,14 @@ data Run { moves: List<Move>, outcomes: List<Text> = [], is_blocked: Bool = fals
 fn Model.run(self, count: Int) -> Run {
   var run = Run { moves: @moves }
   for step in @steps[..count] {
-    if run.is_blocked or placed_after(run.moves) == 6 {
+    if run.is_blocked or placed_after(story, run.moves) == 6 {
       run.outcomes.push("Not reached")
     } else if obstacle_after(run.moves, step) is some(name) {
       run.outcomes.push("Blocked by the {name}")
       run.is_blocked = true
     } else {
       run.moves.push(move_after(run.moves, step))
-      run.outcomes.push("{placed_after(run.moves)} of 6 in place")
+      run.outcomes.push("{placed_after(story, run.moves)} of 6 in place")
     }
   }
 
@@ -97,8 +84,8 @@ fn Model.on_show(self, viewer: Viewer) -> Run {
 fn Model.play(edit self, moves: List<Move>) {
   @moves = moves
   @erased = []
-  if placed_after(moves) < 6 { return }
-  @stars = max(@stars, if moves.size == 2 { 3 } else if moves.size <= 4 { 2 } else { 1 })
+  if placed_after(story, moves) < 6 { return }
+  @stars = max(@stars, stars_after(story, moves))
   for edit viewer in @viewers { viewer.is_rehearsing = false }
 }
 
@@ -107,7 +94,7 @@ fn Model.make(edit self, tab: BrowserTab, viewer: Viewer, choice: Choice) {
   if obstacle_after(shown.moves, choice) is not none { return }
   press_keys(tab, choice.keys)
   tab.press("l")
-  if shown.is_blocked or placed_after(shown.moves) == 6 { return }
+  if shown.is_blocked or placed_after(story, shown.moves) == 6 { return }
   move = move_after(shown.moves, choice)
   step = if move == move_after(shown.moves, :stay) { Choice.stay } else { choice }
   if not viewer.is_rehearsing {
@@ -137,7 +124,7 @@ fn Model.act(edit self, tab: BrowserTab, side: Int, action: Action) {
       @make(tab, viewer, choice)
       if is_tried { @viewers[side].changing = none }
     }
-    :door => if placed_after(@moves) < 6 {
+    :door => if placed_after(story, @moves) < 6 {
       tab.click(if viewer.is_rehearsing { "Leave" } else { "Rehearse" })
       @viewers[side] = Viewer { is_rehearsing: not viewer.is_rehearsing }
     }
@@ -150,7 +137,7 @@ fn Model.act(edit self, tab: BrowserTab, side: Int, action: Action) {
       }
     }
     :start_over => {
-      label = if placed_after(@moves) == 6 { "Play again" } else { "Start over" }
+      label = if placed_after(story, @moves) == 6 { "Play again" } else { "Start over" }
       if press_if(tab, label, not viewer.is_rehearsing and not @moves.is_empty()) {
         @erased = replace(edit @moves, [])
       }
@@ -186,15 +173,15 @@ fn Model.expect_shown(self, tab: BrowserTab, viewer: Viewer) {
 
   shown = @on_show(viewer).moves
   listed = tab.texts(css(".suspect .sr-only")).map(text => Text(text.cut(',').0))
-  expect listed == dinner_after(shown).chairs.map(chair => "In chair {chair + 1}")
-  expect tab.is_visible("You are in chair {dinner_after(shown).detective + 1}.")
+  expect listed == dinner_after(story, shown).chairs.map(chair => "In chair {chair + 1}")
+  expect tab.is_visible("You are in chair {dinner_after(story, shown).detective + 1}.")
   expect (prompt(tab) == "That would do it, in {shown.size} blackouts.")
-    == (viewer.is_rehearsing and placed_after(shown) == 6)
-  expect (tab.count(css(".verdict")) == 1) == (placed_after(@moves) == 6)
+    == (viewer.is_rehearsing and placed_after(story, shown) == 6)
+  expect (tab.count(css(".verdict")) == 1) == (placed_after(story, @moves) == 6)
 }
 
 fn act_out(opening: [Choice], actions: [(Side, Action)]) -> Model {
-  tabs = [open_game("/?case=3"), open_game("/?case=3")]
+  tabs = open_two_tabs(3)
   for tab in tabs { tab.press("e") }
   var now = Model {}
   for (side, action) in opening.map(choice => (Side.left, Action.make(choice))) + actions {
