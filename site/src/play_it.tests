@@ -99,16 +99,6 @@ test "a step that's tried in another tab doesn't cut the darkness short, and isn
   expect notebook(first).size == 2 and listed_steps(first) == ["1. Take chair 4"]
 }
 
-test "Play it ends the offer, and a double click plays the steps once" {
-  tab = open_game("/?case=9")
-  take_chair(tab, 2)
-  for button in ["Start over", "Rehearse", "Try it"] { tab.click(button) }
-  tab.double_click("Play it")
-  wait(8s)
-  tab.click("Undo")
-  expect notebook(tab) == [] and tab.is_disabled("Undo")
-}
-
 test "steps can be tried and played even if nothing can be saved" {
   tab = open_game("/?case=3")
   tab.set_storage_full(true)

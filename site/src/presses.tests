@@ -1,8 +1,12 @@
 // One press acts once, even if the key is held or the click is double.
 import test_tabs { BrowserTab, css, wait }
 import ./helpers/case_3 { Stage, put_case_3_at }
-import ./helpers/playing { lights_out, move_prop, open_game, open_rehearsal, press_keys, take_chair }
-import ./helpers/reading { in_place, listed_steps, notebook, outcomes }
+import ./helpers/playing {
+  lights_out, move_prop, open_game, open_rehearsal, open_still, press_keys, take_chair,
+}
+import ./helpers/reading {
+  drawn_place, drawn_seating, in_place, is_rehearsing, listed_steps, notebook, outcomes, prompt,
+}
 import ./helpers/saves { saved_progress }
 import ./keys
 
@@ -47,6 +51,50 @@ test "in a rehearsal, a double click on Undo or a held L acts once, but quick pr
   tab.press("1")
   hold(tab, "l")
   expect listed_steps(tab) == ["1. Take chair 1"]
+}
+
+test "nothing can be changed in the dark, and a double click is one blackout" {
+  tab = open_game("/")
+  move_prop(tab, "cat", 4)
+  tab.double_click("Lights out")
+  expect tab.is_disabled("Take chair 1") and tab.is_disabled("Undo")
+  wait(8s)
+  tab.click("Undo")
+  expect drawn_seating(tab) == [7, 8, 4, 1, 3, 6] and drawn_place(tab, "cat") == 8
+  expect tab.is_disabled("Undo")
+}
+
+test "a double click on either button leaves the offer standing, and U takes it" {
+  (chair, button) = each((1, "Play again"), (4, "Start over"))
+  tab = open_game("/")
+  tab.resize(each(390, 1280), 800)
+  take_chair(tab, chair)
+  tab.double_click(button)
+  wait(4s)
+  expect prompt(tab) == "Started over. Undo brings back 1 blackout."
+  tab.press("u")
+  expect notebook(tab) == ["1. Take chair {chair}"]
+}
+
+test "a double click removes one step, and one on any other button plays nothing" {
+  tab = open_rehearsal(9, ["2", "3", "4", "5"])
+  (width, height) = each((390, 700), (1280, 800))
+  tab.resize(width, height)
+  tab.double_click("Remove step 1")
+  expect listed_steps(tab) == ["1. Take chair 3", "2. Take chair 4", "3. Take chair 5"]
+  for button in ["Leave", "Change step 3"] { tab.double_click(button) }
+  wait(4s)
+  expect is_rehearsing(tab) and listed_steps(tab).size == 3 and notebook(tab) == []
+}
+
+test "Play it ends the offer, and a double click plays the steps once" {
+  tab = open_game("/?case=9")
+  take_chair(tab, 2)
+  for button in ["Start over", "Rehearse", "Try it"] { tab.click(button) }
+  tab.double_click("Play it")
+  wait(8s)
+  tab.click("Undo")
+  expect notebook(tab) == [] and tab.is_disabled("Undo")
 }
 
 // It reads the page's own list of keys, so it covers any that's added later.
@@ -108,8 +156,7 @@ test "at every stage, holding Enter on any button does just what pressing it doe
 test "at every stage, a double click on any button takes back no more than a click does" {
   set_time_limit(120s)
   stage = each(Stage.all)
-  tab = open_game("/?case=3")
-  tab.set_reduced_motion(true)
+  tab = open_still(3)
   for button in buttons_at(tab, stage) {
     put_case_3_at(tab, stage)
     tab.click(button)

@@ -186,17 +186,6 @@ test "a change is called off when the steps move under it, in this tab or anothe
   expect prompt(tab).starts_with("Plan step") and tab.count(css(".changing")) == 0
 }
 
-test "a double click removes one step, and one on any other button plays nothing" {
-  tab = open_rehearsal(9, ["2", "3", "4", "5"])
-  (width, height) = each((390, 700), (1280, 800))
-  tab.resize(width, height)
-  tab.double_click("Remove step 1")
-  expect listed_steps(tab) == ["1. Take chair 3", "2. Take chair 4", "3. Take chair 5"]
-  for button in ["Leave", "Change step 3"] { tab.double_click(button) }
-  wait(4s)
-  expect is_rehearsing(tab) and listed_steps(tab).size == 3 and notebook(tab) == []
-}
-
 test "Rehearse leaves an object in the hand only if there's room for another step" {
   no_room = "There’s no room for more steps. Change or remove one."
   tab = open_game("/?case=9")

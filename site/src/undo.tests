@@ -74,18 +74,6 @@ test "no button but Undo takes blackouts away, unless Undo brings back the very 
   }
 }
 
-test "a double click on either button leaves the offer standing, and U takes it" {
-  (chair, button) = each((1, "Play again"), (4, "Start over"))
-  tab = open_game("/")
-  tab.resize(each(390, 1280), 800)
-  take_chair(tab, chair)
-  tab.double_click(button)
-  wait(4s)
-  expect prompt(tab) == "Started over. Undo brings back 1 blackout."
-  tab.press("u")
-  expect notebook(tab) == ["1. Take chair {chair}"]
-}
-
 test "starting over can be undone even if nothing can be saved" {
   tab = open_game("/")
   take_chair(tab, 4)

@@ -12,6 +12,13 @@ pub fn open_game(address: Str, save: Str? = none) -> BrowserTab {
   tab
 }
 
+// With nothing gliding, a box can be measured as soon as it's drawn.
+pub fn open_still(number: Int) -> BrowserTab {
+  tab = open_game("/?case={number}")
+  tab.set_reduced_motion(true)
+  tab
+}
+
 // One of two tabs, which share what's saved.
 pub type Side = left | right
 

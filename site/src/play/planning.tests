@@ -4,8 +4,6 @@ import ../helpers/reading { drawn_chair, drawn_place, drawn_seating, prompt }
 
 with test_tabs
 
-const first_seating = [7, 8, 4, 1, 3, 6]
-
 test "taking a suspect's chair makes them stand, and going back seats them again" {
   tab = open_game("/")
   tab.click("Take chair 4")
@@ -57,15 +55,4 @@ test "putting an object back where it was is no move at all" {
   move_prop(tab, "cat", 4)
   move_prop(tab, "cat", 8)
   expect drawn_place(tab, "cat") == 8 and prompt(tab).starts_with("Take any chair")
-}
-
-test "nothing can be changed in the dark, and a double click is one blackout" {
-  tab = open_game("/")
-  move_prop(tab, "cat", 4)
-  tab.double_click("Lights out")
-  expect tab.is_disabled("Take chair 1") and tab.is_disabled("Undo")
-  wait(8s)
-  tab.click("Undo")
-  expect drawn_seating(tab) == first_seating and drawn_place(tab, "cat") == 8
-  expect tab.is_disabled("Undo")
 }
