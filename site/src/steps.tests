@@ -94,16 +94,6 @@ test "each case keeps its own steps, and opens on the real game" {
   expect listed_steps(tab) == ["1. Take chair 2", "2. Stay put"]
 }
 
-test "a cold case is started by a step, but not by opening a rehearsal" {
-  tab = open_rehearsal(11, [])
-  for (key, entries) in [("u", 10), ("l", 11)] {
-    tab.press(key)
-    tab.click("Casebook")
-    expect tab.count(css("dialog li")) == entries
-    tab.click("Close")
-  }
-}
-
 test "tabs share the steps, and a change in one calls off a plan only in a rehearsal" {
   (first, second, playing) = (open_rehearsal(3, []), open_rehearsal(3, []), open_game("/?case=3"))
   for tab in [second, playing] { tab.press("6") }

@@ -1,6 +1,6 @@
-import test_tabs { css, wait }
+import test_tabs { css }
 import ../helpers/playing { move_prop, open_game }
-import ../helpers/reading { drawn_chair, drawn_place, drawn_seating, prompt }
+import ../helpers/reading { drawn_chair, drawn_place, prompt }
 
 with test_tabs
 
@@ -13,21 +13,6 @@ test "taking a suspect's chair makes them stand, and going back seats them again
   tab.click("Take chair 2")
   expect tab.count(css("[data-person].standing")) == 0
   expect prompt(tab).starts_with("Take any chair")
-}
-
-test "in the dark, the suspects sit down one at a time in order of rank" {
-  tab = open_game("/")
-  tab.click("Take chair 4")
-  tab.click("Lights out")
-  wait(100ms)
-  expect tab.count(css(".darkness.fallen")) == 1
-  expect tab.count(css("[data-person].standing")) == 6
-  wait(1s)
-  expect drawn_seating(tab) == [8, 7, 4, 1, 3, 6]
-  expect tab.texts(css("[data-person].standing")) == ["Colonel", "Professor", "Actress", "Nephew"]
-  wait(3s)
-  expect drawn_seating(tab) == [8, 7, 6, 1, 2, 3]
-  expect tab.count(css(".darkness.fallen")) == 0 and tab.count(css("[data-person].standing")) == 0
 }
 
 test "only the latest move is planned, whether it's a chair or an object" {

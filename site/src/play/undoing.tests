@@ -1,7 +1,7 @@
 // Undo brings back the blackouts that Start over or Play again erased.
 import test_tabs { css, wait }
-import ./helpers/playing { lights_out, move_prop, open_case, open_game, take_chair }
-import ./helpers/reading { drawn_seating, notebook, prompt }
+import ../helpers/playing { lights_out, move_prop, open_case, open_game, take_chair }
+import ../helpers/reading { drawn_seating, notebook, prompt }
 
 with test_tabs
 

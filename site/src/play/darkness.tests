@@ -1,7 +1,7 @@
-// A blackout counts from the moment that the lights go out.
+// What shows in the dark, and that a blackout counts from the moment that the lights go out.
 import test_tabs { BrowserTab, css, wait }
-import ./helpers/playing { open_case, open_game, open_rehearsal, press_keys, take_chair }
-import ./helpers/reading { drawn_seating, heading, notebook, prompt, stars_in_casebook }
+import ../helpers/playing { open_case, open_game, open_rehearsal, press_keys, take_chair }
+import ../helpers/reading { drawn_seating, heading, notebook, prompt, stars_in_casebook }
 
 with test_tabs
 
@@ -9,6 +9,21 @@ fn spend_a_second_in_the_dark(tab: BrowserTab, chair: Int) {
   tab.click("Take chair {chair}")
   tab.click("Lights out")
   wait(1s)
+}
+
+test "in the dark, the suspects sit down one at a time in order of rank" {
+  tab = open_game("/")
+  tab.click("Take chair 4")
+  tab.click("Lights out")
+  wait(100ms)
+  expect tab.count(css(".darkness.fallen")) == 1
+  expect tab.count(css("[data-person].standing")) == 6
+  wait(1s)
+  expect drawn_seating(tab) == [8, 7, 4, 1, 3, 6]
+  expect tab.texts(css("[data-person].standing")) == ["Colonel", "Professor", "Actress", "Nephew"]
+  wait(3s)
+  expect drawn_seating(tab) == [8, 7, 6, 1, 2, 3]
+  expect tab.count(css(".darkness.fallen")) == 0 and tab.count(css("[data-person].standing")) == 0
 }
 
 test "a winning move counts, once, after a reload in the dark" {
@@ -94,4 +109,17 @@ test "the casebook keeps a case's earlier stars through the darkness of Play it"
   expect prompt(tab) == "Chairs scrape in the dark…" and stars_in_casebook(tab, 1) == 1
   wait(3s)
   expect stars_in_casebook(tab, 1) == 3
+}
+
+test "leaving in the middle of a blackout plays it in its own case, and not in the next" {
+  tab = open_game("/")
+  tab.click("Take chair 1")
+  tab.click("Lights out")
+  tab.click("Casebook")
+  tab.click(css("dialog .name", text: "2. A Small Sherry"))
+  wait(5s)
+  expect heading(tab) == "2. A Small Sherry" and tab.texts(css(".tally")) == ["0 blackouts · par 1"]
+  expect tab.is_enabled("Lights out")
+  tab.back()
+  expect tab.texts(css(".tally")) == ["1 blackout · par 1"]
 }
