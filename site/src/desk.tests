@@ -1,5 +1,5 @@
 import test_tabs { css }
-import ./helpers/playing { open_game, take_chair, try_moves }
+import ./helpers/playing { open_game, open_rehearsal, take_chair, try_moves }
 import ./helpers/reading { is_rehearsing }
 
 with test_tabs
@@ -31,4 +31,20 @@ test "a button keeps the focus as a rehearsal opens and closes" {
   expect not is_rehearsing(tab) and tab.is_focused(real)
   tab.press("e")
   expect is_rehearsing(tab) and tab.is_focused(rehearsing)
+}
+
+test "Play it is the main button just while the steps would do it" {
+  main = css(".choices .primary")
+  tab = open_rehearsal(3, ["1"])
+  expect tab.texts(main) == ["Try it"]
+  try_moves(tab, ["c 3"])
+  expect tab.texts(main) == ["Play it"] and tab.is_enabled(main) and tab.is_disabled("Try it")
+  tab.click("Change step 2")
+  expect tab.texts(main) == ["Try it"] and tab.is_enabled(main)
+  tab.press("escape")
+  expect tab.texts(main) == ["Play it"]
+  tab.press("u")
+  expect tab.texts(main) == ["Try it"] and tab.is_enabled(main)
+  tab.click("Leave")
+  expect tab.texts(main) == ["Lights out"]
 }

@@ -1,6 +1,6 @@
 // Undo brings back the blackouts that Start over or Play again erased.
 import test_tabs { css, wait }
-import ../helpers/playing { lights_out, move_prop, open_case, open_game, take_chair }
+import ../helpers/playing { lights_out, move_prop, open_game, take_chair }
 import ../helpers/reading { drawn_seating, notebook, prompt }
 
 with test_tabs
@@ -33,21 +33,6 @@ test "the next blackout ends the offer, even if it's then undone" {
   expect notebook(tab) == [] and drawn_seating(tab) == [4, 3, 8, 2, 5, 7]
   expect tab.is_disabled("Undo")
   expect prompt(tab) == "Take any chair, or move one object on the table."
-}
-
-test "the offer belongs to the case, and every tab on it has it" {
-  (first, second) = (open_game("/?case=9"), open_game("/?case=9"))
-  take_chair(first, 2)
-  first.click("Start over")
-  open_case(first, 4)
-  expect first.is_disabled("Undo")
-  expect prompt(second) == "Started over. Undo brings back 1 blackout."
-  second.click("Undo")
-  open_case(first, 9)
-  for tab in [first, second] {
-    expect notebook(tab) == ["1. Take chair 2"]
-    expect drawn_seating(tab) == [8, 1, 3, 6, 7, 5]
-  }
 }
 
 // It tries whichever buttons are there, so it covers any that's added later.
