@@ -1,6 +1,5 @@
 // A blackout played again with the lights on, one suspect at a time.
 import icons { Icon }
-import ./inquiry { Round }
 import ./narration
 import ./party { suspect_count }
 import ./play/darkness
