@@ -1,8 +1,24 @@
 import test_tabs { BrowserTab, css }
-import ./helpers/playing { lights_out, open_game }
-import ./helpers/reading { drawn_chair, drawn_place, drawn_seating, suspects }
+import ./helpers/playing { lights_out, move_prop, open_case, open_game, take_chair }
+import ./helpers/reading { drawn_chair, drawn_place, drawn_seating, heading, prompt, suspects }
 
 with test_tabs
+
+test "the example in README.md plays as shown" {
+  tab = open_game("/")
+  open_case(tab, 3)
+  expect heading(tab) == "3. The Cat Came Back"
+  expect tab.texts(css(".habit"))[..2]
+    == ["The Duchess edges toward the cat", "The Bishop avoids you"]
+  expect tab.texts(css(".chairs"))[..2] == ["1 → 3", "8 → 5"]
+  take_chair(tab, 1)
+  expect prompt(tab).starts_with("3 of 6 in place.")
+  move_prop(tab, "cat", 3)
+  lights_out(tab)
+  expect tab.is_visible("It was the Professor!")
+  tab.click("Replay")
+  expect tab.is_visible("Blackout 2, with the lights on")
+}
 
 test "the picture shows where everyone is, and the plates show where they belong" {
   tab = open_game("/")

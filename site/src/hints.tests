@@ -1,5 +1,7 @@
 import test_tabs { css }
-import ./helpers/playing { lights_out, move_prop, open_game, open_rehearsal, press_keys, take_chair, try_moves }
+import ./helpers/playing {
+  lights_out, move_prop, open_game, open_rehearsal, press_keys, take_chair, try_moves,
+}
 import ./helpers/reading { drawn_place, listed_steps, prompt }
 import ./stories { stories }
 

@@ -22,7 +22,10 @@ pub fn dinner_of(room: Room) -> Dinner {
 // The room after a blackout for each of these moves, from the start of the case.
 pub fn dinner_after(mystery: Mystery, moves: [Move]) -> Dinner {
   var now = dinner_of(mystery.start)
-  for move in moves { now = play(mystery.habits, mystery.old_seating, now, move).after }
+  for move in moves {
+    now = play(mystery.habits, mystery.old_seating, now, move).after
+  }
+
   now
 }
 

@@ -2,7 +2,9 @@
 // the side or spills out of its box. It's all measured where Chromium really draws it.
 import test_tabs { BrowserTab, css }
 import ./helpers/case_3 { Stage, put_case_3_at }
-import ./helpers/playing { lights_out, move_prop, open_game, open_rehearsal, open_still, take_chair }
+import ./helpers/playing {
+  lights_out, move_prop, open_game, open_rehearsal, open_still, take_chair,
+}
 
 with test_tabs
 

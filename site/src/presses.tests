@@ -1,8 +1,12 @@
 // One press acts once, even if the key is held or the click is double.
 import test_tabs { BrowserTab, css, wait }
 import ./helpers/case_3 { Stage, put_case_3_at }
-import ./helpers/playing { lights_out, move_prop, open_game, open_rehearsal, open_still, press_keys, take_chair }
-import ./helpers/reading { drawn_place, drawn_seating, in_place, is_rehearsing, listed_steps, notebook, outcomes, prompt }
+import ./helpers/playing {
+  lights_out, move_prop, open_game, open_rehearsal, open_still, press_keys, take_chair,
+}
+import ./helpers/reading {
+  drawn_place, drawn_seating, in_place, is_rehearsing, listed_steps, notebook, outcomes, prompt,
+}
 import ./helpers/saves { saved_progress }
 import ./keys
 
